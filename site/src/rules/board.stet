@@ -1,0 +1,43 @@
+// The cards in play, and what one beat does to them.
+import ./card { Card, is_between }
+import ./queue { Queue }
+
+pub const hand_size = 5
+
+pub type Side = left | right
+
+// A place in the hand. A card keeps its slot until it's played.
+pub type Slot = Int where 0 <= it < hand_size
+
+pub data Move { slot: Slot, side: Side }
+pub data Board { left: Queue, right: Queue, hand: [Card; hand_size] }
+
+pub fn Board.queue(self, side: Side) -> Queue {
+  match side {
+    :left => @left
+    :right => @right
+  }
+}
+
+pub fn Board.fits(self, slot: Slot) -> Bool { is_between(@hand[slot], @left.rope(), @right.rope()) }
+
+// The board after a good jump, in which `drawn` has taken the played card's slot.
+pub fn Board.after(self, move: Move, drawn: Card) -> Board {
+  claim every side: Side {
+    result.queue(side)
+      == if side == move.side { @queue(side).fed(@hand[move.slot]) } else { @queue(side) }
+  }
+
+  claim every slot: Slot {
+    result.hand[slot] == if slot == move.slot { drawn } else { @hand[slot] }
+  }
+
+  var next = self
+  match move.side {
+    :left => next.left = @left.fed(@hand[move.slot])
+    :right => next.right = @right.fed(@hand[move.slot])
+  }
+
+  next.hand[move.slot] = drawn
+  next
+}
