@@ -1,0 +1,132 @@
+// The safe-beats counter: the longest run that the hand can guarantee against the face-up cards.
+import ./board { Board, Move, Side, Slot, hand_size }
+import ./card { Card, is_between }
+import ./queue { face_up }
+
+// Which of the hand's slots a run has used so far.
+pub type Played = [Bool; hand_size]
+
+pub const none_played: Played = [false; hand_size]
+
+// A run is safe if each of its cards is in the hand now, is played only once, and lies between two
+// ropes that are face up now. `left` and `right` count the cards that each queue has spent so far.
+pub spec fn is_safe_run(board: Board, run: [Move], played: Played, left: Int, right: Int) -> Bool {
+  move = run.first() else return true
+  if not (0 <= left < face_up and 0 <= right < face_up) or played[move.slot] { return false }
+
+  played_next = marking(played, move.slot)
+  is_between(board.hand[move.slot], board.left.cards[left], board.right.cards[right])
+    and match move.side {
+      :left => is_safe_run(board, run[1..], played_next, left + 1, right)
+      :right => is_safe_run(board, run[1..], played_next, left, right + 1)
+    }
+}
+
+pub spec fn marking(played: Played, slot: Slot) -> Played {
+  var marked = played
+  marked[slot] = true
+  marked
+}
+
+pub fn longest_safe_run(board: Board) -> List<Move> {
+  claim is_safe_run(board, result, none_played, 0, 0)
+  claim every run: List<Move> {
+    if is_safe_run(board, run, none_played, 0, 0) { run.size <= result.size }
+  }
+
+  search(board, none_played, 0, 0)
+}
+
+pub fn safe_beats(board: Board) -> Int { longest_safe_run(board).size }
+
+type Spent = Int where 0 <= it <= face_up
+
+// Tries every order of cards and sides, of which there are a few thousand at most.
+fn search(board: Board, played: Played, left: Spent, right: Spent) -> List<Move> {
+  claim is_safe_run(board, result, played, left, right)
+  claim every run: List<Move> {
+    if is_safe_run(board, run, played, left, right) { run.size <= result.size }
+  }
+
+  var best = List<Move>()
+  if left == face_up or right == face_up { return best }
+
+  for slot in 0..hand_size {
+    invariant is_safe_run(board, best, played, left, right)
+    invariant every run: List<Move> {
+      if run.size > 0 and run[0].slot < slot and is_safe_run(board, run, played, left, right) {
+        run.size <= best.size
+      }
+    }
+
+    if played[slot] { continue }
+    if not is_between(board.hand[slot], board.left.cards[left], board.right.cards[right]) {
+      continue
+    }
+
+    var played_next = played
+    played_next[slot] = true
+    after_left = search(board, played_next, left + 1, right)
+    after_right = search(board, played_next, left, right + 1)
+    if after_left.size >= best.size { best = [Move { slot, side: :left }] + after_left }
+    if after_right.size >= best.size { best = [Move { slot, side: :right }] + after_right }
+  }
+
+  best
+}
+
+// Whether every jump of a run succeeds when it's really played, with these cards drawn on the way.
+pub spec fn survives(board: Board, run: [Move], draws: [Card]) -> Bool {
+  move = run.first() else return true
+  drawn = draws.first() else return false
+  board.fits(move.slot) and survives(board.after(move, drawn), run[1..], draws[1..])
+}
+
+// Whether `now` has the cards that `seen` showed, less those that have been played or spent. It
+// says nothing about cards that were face down.
+spec fn has_seen_cards(now: Board, seen: Board, played: Played, left: Int, right: Int) -> Bool {
+  left >= 0
+    and right >= 0
+    and (every slot: Slot { played[slot] or now.hand[slot] == seen.hand[slot] })
+    and (every place in left..face_up { now.left.cards[place - left] == seen.left.cards[place] })
+    and (every place in right..face_up {
+      now.right.cards[place - right] == seen.right.cards[place]
+    })
+}
+
+// The counter never promises too much. Its run succeeds whatever the face-down cards turn out to
+// be, and whatever is drawn.
+pub proof fn safe_run_never_trips(seen: Board, real: Board, run: [Move], draws: [Card]) {
+  require is_safe_run(seen, run, none_played, 0, 0) and draws.size >= run.size
+  require real.hand == seen.hand
+  require every place in 0..face_up {
+    real.left.cards[place] == seen.left.cards[place]
+      and real.right.cards[place] == seen.right.cards[place]
+  }
+
+  claim survives(real, run, draws)
+
+  rest_never_trips(seen, real, run, draws, none_played, 0, 0)
+}
+
+proof fn rest_never_trips(
+  seen: Board,
+  now: Board,
+  run: [Move],
+  draws: [Card],
+  played: Played,
+  left: Int,
+  right: Int,
+) {
+  require is_safe_run(seen, run, played, left, right) and draws.size >= run.size
+  require has_seen_cards(now, seen, played, left, right)
+  claim survives(now, run, draws)
+
+  move = run.first() else return
+  next = now.after(move, draws[0])
+  played_next = marking(played, move.slot)
+  match move.side {
+    :left => rest_never_trips(seen, next, run[1..], draws[1..], played_next, left + 1, right)
+    :right => rest_never_trips(seen, next, run[1..], draws[1..], played_next, left, right + 1)
+  }
+}
