@@ -1,0 +1,96 @@
+// One go in the ropes, from the first jump to stepping out or tripping.
+import ./board { Board, Move, Side }
+import ./card { Card }
+
+pub const line_beats = 4
+pub const rhyme_lines = 4
+pub const rhyme_beats = line_beats * rhyme_lines
+
+pub type Streak = Int where 0 <= it <= rhyme_beats
+pub type Stage = skipping | stepped_out | tripped(Card)
+pub data Jump { card: Card, side: Side }
+
+pub fn pot_after(streak: Streak) -> Int { streak * (streak + 1) / 2 }
+
+pub proof fn longer_streaks_earn_more(shorter: Streak, longer: Streak) {
+  claim if shorter < longer { pot_after(shorter) < pot_after(longer) }
+
+  // The first jump adds 1 to the pot, the second adds 2, and so on.
+  claim pot_after(0) == 0
+  claim if longer == shorter + 1 { pot_after(longer) == pot_after(shorter) + longer }
+}
+
+pub type Turn {
+  pub readonly board: Board,
+  pub readonly jumps: List<Jump> = [],
+  pub readonly stage: Stage = :skipping,
+  // The cards to be drawn, one after each jump.
+  stock: [Card; rhyme_beats],
+}
+  claim @jumps.size <= rhyme_beats
+  claim if @stage == :stepped_out { @jumps.size > 0 and @jumps.size % line_beats == 0 }
+
+pub fn Turn.new(board: Board, stock: [Card; rhyme_beats]) -> Turn { Turn { board, stock } }
+
+pub fn Turn.streak(self) -> Streak { @jumps.size }
+pub fn Turn.pot(self) -> Int { pot_after(@streak()) }
+pub fn Turn.is_over(self) -> Bool { @stage != :skipping }
+pub fn Turn.can_jump(self) -> Bool { not @is_over() and @streak() < rhyme_beats }
+
+// If stepping out were allowed on any beat, nobody would ever trip, since the next gap is always in
+// sight. So a line of the rhyme has to be finished once it's begun.
+pub fn Turn.can_step_out(self) -> Bool {
+  not @is_over() and @streak() > 0 and @streak() % line_beats == 0
+}
+
+pub fn Turn.score(self) -> Int {
+  claim result == if @stage == :stepped_out { pot_after(@jumps.size) } else { 0 }
+  claim (result > 0) == (@stage == :stepped_out)
+
+  match @stage {
+    :stepped_out => @pot()
+    :skipping | :tripped(_) => 0
+  }
+}
+
+// How many more jumps it takes to reach the next chance to step out.
+pub fn Turn.beats_to_line_end(self) -> Int { line_beats - @streak() % line_beats }
+
+// How many cards this side's queue has been given.
+pub fn Turn.cards_given(self, side: Side) -> Int { @jumps.count(jump => jump.side == side) }
+
+pub fn Turn.jump(edit self, move: Move) {
+  spec before = old self
+  spec played = before.board.hand[move.slot]
+  spec left = before.board.left.cards[0]
+  spec right = before.board.right.cards[0]
+  claim if before.stage != :skipping or before.jumps.size == rhyme_beats {
+    identical(self, before)
+  } else if left < played < right or right < played < left {
+    @stage == :skipping
+      and @jumps == before.jumps + [Jump { card: played, side: move.side }]
+      and @board == before.board.after(move, before.stock[before.jumps.size])
+  } else {
+    identical(self, Turn { ..before, stage: :tripped(played) })
+  }
+
+  if not @can_jump() { return }
+  card = @board.hand[move.slot]
+  if @board.fits(move.slot) {
+    @board = @board.after(move, @stock[@streak()])
+    @jumps.push(Jump { card, side: move.side })
+  } else {
+    @stage = :tripped(card)
+  }
+}
+
+pub fn Turn.step_out(edit self) {
+  spec before = old self
+  claim if before.stage == :skipping and before.jumps.size is 4 | 8 | 12 | 16 {
+    identical(self, Turn { ..before, stage: :stepped_out })
+  } else {
+    identical(self, before)
+  }
+
+  if @can_step_out() { @stage = :stepped_out }
+}
