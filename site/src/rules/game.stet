@@ -1,0 +1,68 @@
+// A game is three turns, each with its own cards and rhyme. It's made from a seed and a list of
+// steps, which is all that has to be saved.
+import random
+import ./board { Move }
+import ./dealer
+import ./rhymes { Rhyme }
+import ./turn { Turn }
+
+pub const turns_in_game = 3
+
+pub type TurnIndex = Int where 0 <= it < turns_in_game
+pub type Step = jump(Move) | step_out | next_turn
+
+pub type Game {
+  pub readonly turns: [Turn; turns_in_game],
+  pub readonly rhymes: [Rhyme; turns_in_game],
+  pub readonly current: TurnIndex = 0,
+}
+  claim every index in 0..@current { @turns[index].is_over() }
+
+pub fn Game.new(seed: Int) -> Game {
+  var rng = random.new(seed)
+  rhymes = rng.sample(Rhyme.all, turns_in_game)
+  Game {
+    turns: [dealer.deal(edit rng), dealer.deal(edit rng), dealer.deal(edit rng)],
+    rhymes: [rhymes[0], rhymes[1], rhymes[2]],
+  }
+}
+
+pub fn Game.turn(self) -> Turn { @turns[@current] }
+pub fn Game.rhyme(self) -> Rhyme { @rhymes[@current] }
+pub fn Game.is_over(self) -> Bool { @current == turns_in_game - 1 and @turn().is_over() }
+pub fn Game.total(self) -> Int { @turns[0].score() + @turns[1].score() + @turns[2].score() }
+
+pub fn Game.allows(self, step: Step) -> Bool {
+  match step {
+    :jump(_) => @turn().can_jump()
+    :step_out => @turn().can_step_out()
+    :next_turn => @turn().is_over() and not @is_over()
+  }
+}
+
+pub fn Game.apply(edit self, step: Step) {
+  spec before = old self
+
+  // Stepping out adds the pot to the total, and nothing else adds to it or takes from it.
+  claim @total()
+    == before.total()
+      + if step == :step_out and before.turn().can_step_out() { before.turn().pot() } else { 0 }
+
+  // A turn that's over can't be played again.
+  claim every index: TurnIndex {
+    if before.turns[index].is_over() { identical(@turns[index], before.turns[index]) }
+  }
+
+  if not @allows(step) { return }
+  match step {
+    :jump(move) => @turns[@current].jump(move)
+    :step_out => @turns[@current].step_out()
+    :next_turn => @current += 1
+  }
+}
+
+pub fn replay(seed: Int, steps: [Step]) -> Game {
+  var game = Game(seed)
+  for step in steps { game.apply(step) }
+  game
+}
