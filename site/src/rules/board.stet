@@ -41,3 +41,10 @@ pub fn Board.after(self, move: Move, drawn: Card) -> Board {
   next.hand[move.slot] = drawn
   next
 }
+
+// The hand's slots, from its lowest card to its highest.
+pub fn Board.slots_in_order(self) -> List<Slot> {
+  var slots = List<Slot>()
+  for slot in 0..hand_size { slots.push(slot) }
+  slots.sorted_by(slot => @hand[slot])
+}

@@ -1,0 +1,27 @@
+// A test's clock starts on 1 March 2027, and these are the cards of that day's game.
+//
+//   Turn   Dot's queue     Moe's queue     Hand            Draws
+//   1      2 12 6 11 11    9 20 18 6 17    2 4 12 13 17    5 2 3 15 19 3 14 14 6 8 19 7
+//   2      1 5 9 16 8      16 18 10 4 9    2 4 5 10 13     19 10 6 16 17 8 17 3
+//   3      15 10 1 4 11    7 9 8 13 12     3 8 9 13 19     18 15 2 4 11 12 4 7
+import test_tabs { BrowserTab, css }
+
+// "4>" gives a 4 to Moe on the right, and "<13" gives a 13 to Dot on the left.
+pub const first_line = "4> 12> 17> 5>"
+pub const second_line = "15> 3> 3> <13"
+
+// A hand may have two of a number, so this finds the first by its position.
+pub fn pick(tab: BrowserTab, number: Str) {
+  position = hand(tab).find(Text(number)) else panic("there's no {number} in the hand")
+  tab.click(css(".hand button:nth-of-type({position + 1})"))
+}
+
+pub fn play_cards(tab: BrowserTab, moves: Str) {
+  for move in moves.words() {
+    pick(tab, move.replace("<", "").replace(">", ""))
+    tab.click(css(if move.starts_with("<") { ".give.left" } else { ".give.right" }))
+  }
+}
+
+pub fn hand(tab: BrowserTab) -> List<Text> { tab.texts(css(".hand b")) }
+pub fn text_of(tab: BrowserTab, selector: Str) -> Text { tab.texts(css(selector)).join(" | ") }

@@ -1,0 +1,63 @@
+// The player's hand, and the buttons that go with it.
+import icons { Icon }
+import ../play
+import ../rules/board { Side, Slot }
+import ../words
+
+pub view Controls() {
+  <div class="controls">
+    <p class="advice" role="status">{words.advice(play.turn, play.chosen, play.safe_beats)}</p>
+    <GiveButton side={:left}/>
+    <div class="hand" role="group" aria-label="Your hand" tabindex="-1">
+      for slot in play.turn.board.slots_in_order() key (slot, play.turn.board.hand[slot]) {
+        <HandCard slot={slot}/>
+      }
+    </div>
+    <GiveButton side={:right}/>
+    <div class="actions"><ExitButton/></div>
+  </div>
+}
+
+view HandCard(slot: Slot) {
+  live card = play.turn.board.hand[slot]
+  live fits = play.turn.board.fits(slot)
+
+  <button
+    class="plain playing-card"
+    class.fits={@fits}
+    aria-label={if @fits { "{@card}, fits" } else { "{@card}, doesn't fit" }}
+    aria-pressed={play.chosen == slot}
+    disabled={not play.turn.can_jump()}
+    on.click={play.choose(slot)}
+  >
+    <b>"{@card}"</b>
+  </button>
+}
+
+view GiveButton(side: Side) {
+  <button
+    class="chunky give {side.name}"
+    disabled={play.chosen is none}
+    on.click={play.give_chosen(side)}
+  >
+    <span class="label">
+      <Icon name={if side == :left { icons.arrow_left } else { icons.arrow_right }}/>
+      "Give to {words.turner_name(side)}"
+    </span>
+    <small>"next: {words.next_gap(play.turn.board, side)}"</small>
+  </button>
+}
+
+view ExitButton() {
+  if play.turn.can_step_out() {
+    <button class="chunky exit gold" on.click={play.step_out()}>
+      "Step out with {play.turn.pot()}"
+    </button>
+  } else if play.safe_beats == 0 {
+    <button class="chunky exit" on.click={play.tumble()}>"Take the tumble"</button>
+  } else {
+    <button class="chunky exit" disabled>
+      "Step out in {play.turn.beats_to_line_end().with_noun("beat", "beats")}"
+    </button>
+  }
+}

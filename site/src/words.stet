@@ -1,0 +1,55 @@
+// What the page says about the state of play.
+import ./rules/board { Board, Side, Slot }
+import ./rules/card { Card }
+import ./rules/turn { Turn, line_beats, pot_after }
+
+pub table turner_name(side: Side) -> Str {
+  :left  => "Dot"
+  :right => "Moe"
+}
+
+pub fn between(one_rope: Card, other_rope: Card) -> Text {
+  "between {min(one_rope, other_rope)} and {max(one_rope, other_rope)}"
+}
+
+pub fn gap(board: Board) -> Text { between(board.left.rope(), board.right.rope()) }
+
+// The gap that would come next if this side were given the card.
+pub fn next_gap(board: Board, side: Side) -> Text {
+  match side {
+    :left => between(board.left.cards[1], board.right.rope())
+    :right => between(board.left.rope(), board.right.cards[1])
+  }
+}
+
+// What to do now, in a turn that isn't over.
+pub fn advice(turn: Turn, chosen: Slot?, safe_beats: Int) -> Text {
+  if not turn.can_jump() { return "That's the whole rhyme! Step out and take a bow." }
+  if chosen is some(slot) { return about_card(turn.board, slot) }
+  if turn.can_step_out() { return about_next_line(turn, safe_beats) }
+  if safe_beats == 0 { return "Uh-oh. Nothing in your hand is {gap(turn.board)}." }
+  "Pick a card {gap(turn.board)}."
+}
+
+fn about_card(board: Board, slot: Slot) -> Text {
+  card = board.hand[slot]
+  if board.fits(slot) {
+    "{card} fits. Now give it to Dot or Moe, and their queue moves up."
+  } else {
+    "{card} isn't {gap(board)}. Play it and you'll trip!"
+  }
+}
+
+fn about_next_line(turn: Turn, safe_beats: Int) -> Text {
+  if safe_beats == 0 { return "Line done, and nothing fits the next gap. Step out!" }
+
+  prize = pot_after(turn.streak() + line_beats)
+  "Line done! Step out with {turn.pot()}, or pick a card and go {line_beats} more beats for {prize}."
+}
+
+// How the safe beats compare with the beats that are left before the player may step out.
+pub fn outlook(turn: Turn, safe_beats: Int) -> Text {
+  needed = turn.beats_to_line_end()
+  line = if turn.can_step_out() { "the next line" } else { "this line" }
+  if safe_beats >= needed { "enough for {line}" } else { "{line} needs {needed}" }
+}
