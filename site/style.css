@@ -24,7 +24,8 @@
 
 :root, body, .page { background: #fbf0d9; color: var(--ink); }
 
-.page { max-width: 76rem; margin: 0 auto; padding: 0 1rem 1rem; }
+/* The playground's height follows its width, so a short window gets a narrower page. */
+.page { max-width: clamp(67rem, 180dvh - 10rem, 88rem); margin: 0 auto; padding: 0 1rem 1rem; }
 .top { display: flex; align-items: center; gap: 0.5rem 1.25rem; min-height: 3.75rem; }
 .top h1 { font-size: 1.6rem; font-weight: 800; }
 

@@ -10,7 +10,7 @@ test "the first screen shows three cards of each queue, and which of the hand's 
   expect hand(tab) == ["2", "4", "12", "13", "17"]
   expect text_of(tab, ".hand .fits") == "4"
   expect text_of(tab, ".advice") == "Pick a card between 2 and 9."
-  expect text_of(tab, ".give small") == "next: between 9 and 12 | next: between 2 and 20"
+  expect text_of(tab, ".give small") == "next ropes: 12 & 9 | next ropes: 2 & 20"
   expect tab.is_disabled(css(".give.left")) and tab.is_disabled("Step out in 4 beats")
 }
 

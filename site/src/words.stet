@@ -1,6 +1,6 @@
 // What the page says about the state of play.
 import ./rules/board { Board, Side, Slot }
-import ./rules/card { Card }
+import ./rules/rhymes { Rhyme }
 import ./rules/turn { Turn, line_beats, pot_after }
 
 pub table turner_name(side: Side) -> Str {
@@ -8,17 +8,16 @@ pub table turner_name(side: Side) -> Str {
   :right => "Moe"
 }
 
-pub fn between(one_rope: Card, other_rope: Card) -> Text {
-  "between {min(one_rope, other_rope)} and {max(one_rope, other_rope)}"
+pub fn gap(board: Board) -> Text {
+  (left, right) = (board.left.rope(), board.right.rope())
+  "between {min(left, right)} and {max(left, right)}"
 }
 
-pub fn gap(board: Board) -> Text { between(board.left.rope(), board.right.rope()) }
-
-// The gap that would come next if this side were given the card.
-pub fn next_gap(board: Board, side: Side) -> Text {
+// Dot's and Moe's ropes, as they'd be if this side were given the card.
+pub fn next_ropes(board: Board, side: Side) -> Text {
   match side {
-    :left => between(board.left.cards[1], board.right.rope())
-    :right => between(board.left.rope(), board.right.cards[1])
+    :left => "{board.left.cards[1]} & {board.right.rope()}"
+    :right => "{board.left.rope()} & {board.right.cards[1]}"
   }
 }
 
@@ -52,4 +51,9 @@ pub fn outlook(turn: Turn, safe_beats: Int) -> Text {
   needed = turn.beats_to_line_end()
   line = if turn.can_step_out() { "the next line" } else { "this line" }
   if safe_beats >= needed { "enough for {line}" } else { "{line} needs {needed}" }
+}
+
+// The words that go with a beat, counting from 0.
+pub fn chant(rhyme: Rhyme, beat: Int) -> Text {
+  rhyme.lines()[beat / line_beats][beat % line_beats]
 }

@@ -1,0 +1,137 @@
+// The playground. It's also a chart, in which each rope is drawn as high as its number.
+import viewport
+import ../play
+import ../rules/board { Side }
+import ../rules/card { Card }
+import ../rules/turn { Turn }
+import ../words
+import ./backdrop { Backdrop }
+import ./children { Jumper, Mood, Turner, hand_height, reach }
+
+const ground = 305
+const hands_y = ground - hand_height
+
+// How far each side of the picture is from its middle.
+live half_width = if viewport.width < 680 { 290 } else { 450 }
+live turner_x = @half_width - 62
+
+// How far the ends of the ropes are from the middle.
+live span = @turner_x - reach
+
+// How far above the turners' hands a rope peaks. It's negative for 10 and under, which hang down.
+fn rise(card: Card) -> Int { card * 14 - 147 }
+
+// A parabola's control point is twice as far out as its peak.
+fn curve_to(x: Int, card: Card) -> Text { "Q 0 {hands_y - 2 * rise(card)} {x} {hands_y}" }
+fn rope_path(card: Card) -> Text { "M {-@span} {hands_y} {curve_to(@span, card)}" }
+fn rope_y(card: Card, x: Int) -> Int { hands_y - rise(card) + rise(card) * x * x / (@span * @span) }
+
+fn mood(turn: Turn, safe_beats: Int) -> Mood {
+  match turn.stage {
+    :tripped(_) => :shocked
+    :stepped_out => :delighted
+    :skipping if not turn.can_step_out() and safe_beats < turn.beats_to_line_end() => :worried
+    :skipping => :calm
+  }
+}
+
+pub view Scene() {
+  live board = play.turn.board
+  live turners_mood = if play.turn.is_over() { mood(play.turn, play.safe_beats) } else { Mood.calm }
+
+  <svg
+    class="scene"
+    viewBox="{-@half_width} 0 {2 * @half_width} 320"
+    role="img"
+    aria-label="Dot's rope is at {@board.left.rope()}, and Moe's is at {@board.right.rope()}"
+  >
+    <Backdrop/>
+    <Ropes/>
+    <g transform="translate({-@turner_x} {ground})"><Turner side={:left} mood={@turners_mood}/></g>
+    <g transform="translate({@turner_x} {ground}) scale(-1 1)">
+      <Turner side={:right} mood={@turners_mood}/>
+    </g>
+    <Player/>
+    for side in Side.all {
+      <RopeTag
+        card={@board.queue(side).rope()}
+        x={if side == :left { -84 } else { 84 }}
+        side={side}
+      />
+    }
+    <Chant/>
+  </svg>
+}
+
+view Ropes() {
+  live board = play.turn.board
+  live tried = match play.turn.stage {
+    :tripped(card) => some(card)
+    else => play.chosen.map(slot => @board.hand[slot])
+  }
+
+  // The two classes have the same animation, so changing between them plays it on every beat.
+  <g
+    class="ropes beat-{play.turn.streak() % 2}"
+    class.still={play.turn.streak() == 0}
+    style.transform-origin="0 {hands_y}px"
+  >
+    <path
+      class="gap"
+      d="{rope_path(@board.left.rope())} {curve_to(-@span, @board.right.rope())} Z"
+    />
+    for side in Side.all {
+      <path class="rope {side.name}" d={rope_path(@board.queue(side).rope())}/>
+      <path class="beads" d={rope_path(@board.queue(side).rope())}/>
+    }
+    if @tried is some(card) { <path class="tried" d={rope_path(card)}/> }
+  </g>
+  if @tried is some(card) { <RopeTag card={card} x={-136}/> }
+}
+
+view RopeTag(card: Card, x: Int, side: Side? = none) {
+  <g
+    class="tag"
+    class.left={side == Side.left}
+    class.right={side == Side.right}
+    class.you={side is none}
+    style.translate="{x}px {rope_y(card, x)}px"
+  >
+    <circle r="18"/>
+    <text y="7">"{card}"</text>
+  </g>
+}
+
+// The higher the card, the higher the leap.
+view Player() {
+  live leap = play.turn.jumps.last().map(jump => 50 + jump.card * 7) else 0
+
+  <g transform="translate(0 {ground})">
+    <ellipse class="shadow" rx="30" ry="5"/>
+    <g
+      key={play.turn.streak()}
+      class="player"
+      class.tripped={play.turn.stage is :tripped(_)}
+      class.cheering={play.turn.stage == :stepped_out}
+      style.--leap="{@leap}px"
+    >
+      <Jumper mood={mood(play.turn, play.safe_beats)}/>
+    </g>
+  </g>
+}
+
+// Whoever took the last card calls out that beat's words.
+view Chant() {
+  if play.turn.jumps.last() is some(jump) and not play.turn.is_over() {
+    x = if jump.side == :left { 100 - @half_width } else { @half_width - 100 }
+    <g key={play.turn.streak()} class="chant" transform="translate({x} 40)">
+      <rect x="-86" y="-24" width="172" height="46" rx="23"/>
+      <path
+        d={
+          if jump.side == :left { "M -34 20 l 2 20 l 22 -20" } else { "M 34 20 l -2 20 l -22 -20" }
+        }
+      />
+      <text y="7">{words.chant(play.game.rhyme(), play.turn.streak() - 1)}</text>
+    </g>
+  }
+}
