@@ -7,6 +7,7 @@
   --font-heading: var(--font-sans);
   --font-rhyme: Georgia, "Liberation Serif", serif;
   --radius: 12px;
+  --lift: 0 4px 16px #5b401c26;
 
   /* Each of the three children has a color, which their cards and their rope share. */
   --dot: #d43f4f;
@@ -25,13 +26,14 @@
 :root, body, .page { background: #fbf0d9; color: var(--ink); }
 
 /* The playground's height follows its width, so a short window gets a narrower page. */
-.page { max-width: clamp(67rem, 180dvh - 10rem, 88rem); margin: 0 auto; padding: 0 1rem 1rem; }
+.page { max-width: clamp(68rem, 180dvh - 10rem, 88rem); margin: 0 auto; padding: 0 1rem 1rem; }
+.page p, .page h1, .page h2 { margin-block: 0; }
 .top { display: flex; align-items: center; gap: 0.5rem 1.25rem; min-height: 3.75rem; }
 .top h1 { font-size: 1.6rem; font-weight: 800; }
 
-main { display: grid; grid-template-columns: minmax(0, 1fr) 21rem; gap: 1rem; }
+main { display: grid; grid-template: "yard scores" auto "yard rhyme" 1fr / minmax(0, 1fr) 22rem; gap: 1rem; }
 
-.yard { container-type: inline-size; overflow: hidden; border-radius: 20px; background: var(--tarmac); box-shadow: 0 6px 20px #5b401c30; }
+.yard { grid-area: yard; container-type: inline-size; overflow: hidden; border-radius: 20px; background: var(--tarmac); box-shadow: var(--lift); }
 
 .ground {
   --ring: white;
@@ -71,8 +73,8 @@ main { display: grid; grid-template-columns: minmax(0, 1fr) 21rem; gap: 1rem; }
   color: #c5c8d8;
 }
 
-@media (width < 60rem) {
-  main { grid-template-columns: minmax(0, 1fr); }
+@media (width < 62rem) {
+  main { grid-template: "scores" "yard" "rhyme" / minmax(0, 1fr); gap: 0.5rem; }
 }
 
 @media (width < 40rem) {

@@ -25,3 +25,14 @@ pub fn play_cards(tab: BrowserTab, moves: Str) {
 
 pub fn hand(tab: BrowserTab) -> List<Text> { tab.texts(css(".hand b")) }
 pub fn text_of(tab: BrowserTab, selector: Str) -> Text { tab.texts(css(selector)).join(" | ") }
+
+// Scores 36, trips on the second beat, and then scores 10.
+pub fn play_whole_game(tab: BrowserTab) {
+  play_cards(tab, "{first_line} {second_line}")
+  tab.click("Step out with 36")
+  tab.click("Next turn")
+  play_cards(tab, "10> 19>")
+  tab.click("Next turn")
+  play_cards(tab, "<13 <8 3> 2>")
+  tab.click("Step out with 10")
+}

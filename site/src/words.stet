@@ -1,7 +1,7 @@
 // What the page says about the state of play.
 import ./rules/board { Board, Side, Slot }
 import ./rules/rhymes { Rhyme }
-import ./rules/turn { Turn, line_beats, pot_after }
+import ./rules/turn { Turn, line_beats, pot_after, rhyme_beats }
 
 pub table turner_name(side: Side) -> Str {
   :left  => "Dot"
@@ -56,4 +56,27 @@ pub fn outlook(turn: Turn, safe_beats: Int) -> Text {
 // The words that go with a beat, counting from 0.
 pub fn chant(rhyme: Rhyme, beat: Int) -> Text {
   rhyme.lines()[beat / line_beats][beat % line_beats]
+}
+
+pub fn turn_headline(turn: Turn) -> Text {
+  if turn.stage is :tripped(_) { "Tripped!" } else { "You scored {turn.score()}!" }
+}
+
+pub fn turn_detail(turn: Turn) -> Text {
+  if turn.stage is :tripped(card) {
+    loss = if turn.pot() > 0 { " There goes your pot of {turn.pot()}." } else { "" }
+    return "{card} isn't {gap(turn.board)}.{loss}"
+  }
+
+  if turn.streak() == rhyme_beats { return "That was the whole rhyme, with never a stumble." }
+  "You stepped out after {turn.streak()} beats."
+}
+
+pub table rank(total: Int) -> Str {
+  0         => "Scraped knees all round."
+  1..=59    => "You're finding your feet."
+  60..=129  => "A steady skipper!"
+  130..=219 => "Dot and Moe are impressed."
+  220..=319 => "The whole school stopped to watch."
+  else      => "A playground legend!"
 }

@@ -15,7 +15,7 @@ pub view Backdrop() {
   <rect x="-450" width="900" height="320" fill="url(#sky)"/>
   <circle cx="-215" cy="40" r="42" fill="#fff6c9" opacity="0.5"/>
   <circle cx="-215" cy="40" r="28" fill="#fff1a8"/>
-  <Cloud x={-380} y={56}/>
+  <Cloud x={-330} y={112}/>
   <Cloud x={210} y={62}/>
   <House x={-450} top={150}/>
   <House x={-290} top={188}/>

@@ -4,17 +4,13 @@ import ../words
 
 pub view TurnResult() {
   <div class="result">
-    if play.turn.stage is :tripped(card) {
-      <h2 class="tripped">"Tripped!"</h2>
-      <p>
-        "{card} isn't {words.gap(play.turn.board)}."
-        if play.turn.pot() > 0 { " There goes your pot of {play.turn.pot()}." }
-      </p>
+    if play.game.is_over() {
+      <p class="detail">"{words.turn_headline(play.turn)} {words.turn_detail(play.turn)}"</p>
+      <h2>"Final score: {play.game.total()}"</h2>
+      <p class="rank">{words.rank(play.game.total())}</p>
     } else {
-      <h2>"You scored {play.turn.score()}!"</h2>
-      <p>"You stepped out after {play.turn.streak()} beats."</p>
-    }
-    if not play.game.is_over() {
+      <h2 class.tripped={play.turn.stage is :tripped(_)}>{words.turn_headline(play.turn)}</h2>
+      <p class="detail">{words.turn_detail(play.turn)}</p>
       <button class="chunky gold" autofocus on.click={play.next_turn()}>"Next turn"</button>
     }
   </div>

@@ -5,7 +5,7 @@
 .you { --color: var(--you); }
 
 .ropes path { transition: d 0.5s; }
-.gap { fill: #fffbdcb8; }
+.gap { fill: #fff2a8d9; }
 .rope { fill: none; stroke: var(--color); stroke-width: 7; stroke-linecap: round; }
 .beads { fill: none; stroke: #fff9; stroke-width: 7; stroke-dasharray: 3 13; }
 .ropes .tried { fill: none; stroke: var(--ink); stroke-width: 3; stroke-dasharray: 1 8; stroke-linecap: round; transition-duration: 0.2s; }

@@ -1,0 +1,41 @@
+// What each turn has scored, and what's at stake in this one.
+import ../play
+import ../rules/turn { Turn }
+
+pub view Scorecard() {
+  <dl class="scorecard" aria-label="Scores">
+    for index, turn in play.game.turns key index {
+      <div class.current={index == play.game.current and not turn.is_over()}>
+        <dt>"Turn {index + 1}"</dt>
+        if index > play.game.current {
+          <dd><b class="later">"–"</b></dd>
+        } else {
+          <TurnScore turn={turn}/>
+        }
+      </div>
+    }
+    <div class="total">
+      <dt>"Total"</dt>
+      <dd><b>"{play.game.total()}"</b></dd>
+    </div>
+  </dl>
+}
+
+view TurnScore(turn: Turn) {
+  <dd>
+    match turn.stage {
+      :skipping => {
+        <b key={turn.pot()} class="pot">"{turn.pot()}"</b>
+        <small>" in the pot"</small>
+      }
+      :stepped_out => {
+        <b>"{turn.score()}"</b>
+        <small>" scored"</small>
+      }
+      :tripped(_) => {
+        <b>"{turn.score()}"</b>
+        <small>" tripped"</small>
+      }
+    }
+  </dd>
+}
