@@ -28,8 +28,6 @@
 /* The playground's height follows its width, so a short window gets a narrower page. */
 .page { max-width: clamp(68rem, 180dvh - 10rem, 88rem); margin: 0 auto; padding: 0 1rem 1rem; }
 .page p, .page h1, .page h2 { margin-block: 0; }
-.top { display: flex; align-items: center; gap: 0.5rem 1.25rem; min-height: 3.75rem; }
-.top h1 { font-size: 1.6rem; font-weight: 800; }
 
 main { display: grid; grid-template: "yard scores" auto "yard rhyme" 1fr / minmax(0, 1fr) 22rem; gap: 1rem; }
 
@@ -79,7 +77,6 @@ main { display: grid; grid-template: "yard scores" auto "yard rhyme" 1fr / minma
 
 @media (width < 40rem) {
   .page { padding-inline: 0.5rem; }
-  .top h1 { font-size: 1.15rem; }
 }
 
 @media (prefers-reduced-motion: reduce) {

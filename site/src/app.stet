@@ -1,3 +1,5 @@
+import widgets/dialog
+import widgets/tabs
 import ./play
 import ./views/controls { Controls }
 import ./views/queues { Queues }
@@ -5,20 +7,28 @@ import ./views/result { TurnResult }
 import ./views/rhyme_sheet { RhymeSheet }
 import ./views/scene { Scene }
 import ./views/scorecard { Scorecard }
+import ./views/top_bar { TopBar }
 
 view Page() {
   <div class="page light">
-    <header class="top"><h1>"Between Two Ropes"</h1></header>
-    <main>
-      <Scorecard/>
-      <section class="yard" aria-label="The playground" key={play.game.current}>
-        <Scene/>
-        <div class="ground">
-          <Queues/>
-          if play.turn.is_over() { <TurnResult/> } else { <Controls/> }
-        </div>
-      </section>
-      <RhymeSheet/>
-    </main>
+    <TopBar/>
+    <tabs.Panel id="mode">
+      <main>
+        <Scorecard/>
+        <Yard key={(play.saved.seed, play.game.current)}/>
+        <RhymeSheet/>
+      </main>
+    </tabs.Panel>
+    <dialog.ConfirmDialog/>
   </div>
+}
+
+view Yard() {
+  <section class="yard" aria-label="The playground">
+    <Scene/>
+    <div class="ground">
+      <Queues/>
+      if play.turn.is_over() { <TurnResult/> } else { <Controls/> }
+    </div>
+  </section>
 }

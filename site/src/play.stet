@@ -1,25 +1,77 @@
 // The game that's being played, and all that the player can do to it.
+import json { Json }
 import locale
+import storage
 import time
 import ./rules/board { Move, Side, Slot }
-import ./rules/game { Step, replay }
+import ./rules/game { Step }
 import ./rules/lookahead
+import ./rules/progress { Choice, Progress }
 
-var seed: Int = today().day_number()
-var steps: List<Step> = []
+pub type Mode = daily | free
+Mode is Json
+
+var first_free_seed = random_seed()
+pub var day = today()
 
 // The card that's been picked up, and is waiting for a side.
 pub var chosen: Slot? = none
 
-pub live game = replay(@seed, @steps)
+live kept = storage.slot("progress", Progress(@first_free_seed), on.outside_change: @chosen = none)
+
+// Each tab has its own mode, so a new visit starts with today's game.
+live kept_mode = storage.slot("mode", Mode.daily, area: :tab)
+
+pub live progress = @kept.value
+pub live mode = @kept_mode.value
+live choice = if @mode == :daily { Choice.daily(@day.day_number()) } else { Choice.free }
+
+pub live saved = @progress.saved(@choice)
+pub live game = @saved.game()
 pub live turn = @game.turn()
 pub live safe_beats = lookahead.safe_beats(@turn.board)
+pub live is_under_way = not @saved.steps.is_empty() and not @game.is_over()
 
 fn today() -> time.Date { locale.local_date(Clock.now()) else time.date(Clock.now()) }
+fn random_seed() -> Int { Random.below(2_000_000_000) }
+
+// A tab that's left open gets the new day's game when the player comes back to it, unless they're
+// in the middle of the old one.
+task follow_the_date {
+  loop {
+    await Window.wait_for(["focus", "visibilitychange"])
+    catch_up_with_date()
+  }
+}
+
+fn catch_up_with_date() {
+  if @mode == :daily and not @is_under_way and @day != today() {
+    @day = today()
+    @chosen = none
+  }
+}
+
+pub fn switch_to(mode: Mode) {
+  @kept_mode.set(mode)
+  @chosen = none
+  catch_up_with_date()
+}
+
+pub fn deal_free_game() {
+  seed = random_seed()
+  @kept.change(it => it.deal_free_game(seed))
+  switch_to(:free)
+}
+
+// A free game that's been left half played is picked up where it was.
+pub fn go_on_to_free_play() {
+  switch_to(:free)
+  if @game.is_over() { deal_free_game() }
+}
 
 fn take_step(step: Step) {
-  if not @game.allows(step) { return }
-  @steps.push(step)
+  (which, seen) = (@choice, @saved)
+  @kept.change(it => it.take_step(which, seen, step))
   @chosen = none
 }
 

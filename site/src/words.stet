@@ -80,3 +80,13 @@ pub table rank(total: Int) -> Str {
   220..=319 => "The whole school stopped to watch."
   else      => "A playground legend!"
 }
+
+pub fn against_best(total: Int, best: Int) -> Text {
+  if best == 0 {
+    ""
+  } else if total >= best {
+    "That's your best so far."
+  } else {
+    "Your best is {best}."
+  }
+}

@@ -1,15 +1,19 @@
 // The cards in play, and what one beat does to them.
+import json { Json }
 import ./card { Card, is_between }
 import ./queue { Queue }
 
 pub const hand_size = 5
 
 pub type Side = left | right
+pub Side is Json
 
 // A place in the hand. A card keeps its slot until it's played.
 pub type Slot = Int where 0 <= it < hand_size
 
 pub data Move { slot: Slot, side: Side }
+pub Move is Json
+
 pub data Board { left: Queue, right: Queue, hand: [Card; hand_size] }
 
 pub fn Board.queue(self, side: Side) -> Queue {

@@ -1,5 +1,6 @@
 // A game is three turns, each with its own cards and rhyme. It's made from a seed and a list of
 // steps, which is all that has to be saved.
+import json { Json }
 import random
 import ./board { Move }
 import ./dealer
@@ -10,6 +11,7 @@ pub const turns_in_game = 3
 
 pub type TurnIndex = Int where 0 <= it < turns_in_game
 pub type Step = jump(Move) | step_out | next_turn
+pub Step is Json
 
 pub type Game {
   pub readonly turns: [Turn; turns_in_game],

@@ -5,13 +5,29 @@ import ../words
 pub view TurnResult() {
   <div class="result">
     if play.game.is_over() {
-      <p class="detail">"{words.turn_headline(play.turn)} {words.turn_detail(play.turn)}"</p>
-      <h2>"Final score: {play.game.total()}"</h2>
-      <p class="rank">{words.rank(play.game.total())}</p>
+      <GameResult/>
     } else {
       <h2 class.tripped={play.turn.stage is :tripped(_)}>{words.turn_headline(play.turn)}</h2>
       <p class="detail">{words.turn_detail(play.turn)}</p>
       <button class="chunky gold" autofocus on.click={play.next_turn()}>"Next turn"</button>
     }
   </div>
+}
+
+view GameResult() {
+  live total = play.game.total()
+
+  <p class="detail">"{words.turn_headline(play.turn)} {words.turn_detail(play.turn)}"</p>
+  <h2>"Final score: {@total}"</h2>
+  <p class="rank">"{words.rank(@total)} {words.against_best(@total, play.progress.best)}"</p>
+  <div class="buttons">
+    if play.mode == :daily {
+      <button class="chunky gold" autofocus on.click={play.go_on_to_free_play()}>
+        "Keep skipping"
+      </button>
+    } else {
+      <button class="chunky gold" autofocus on.click={play.deal_free_game()}>"Play again"</button>
+    }
+  </div>
+  if play.mode == :daily { <p class="detail">"There's a new daily game tomorrow."</p> }
 }

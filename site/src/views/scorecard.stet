@@ -16,7 +16,10 @@ pub view Scorecard() {
     }
     <div class="total">
       <dt>"Total"</dt>
-      <dd><b>"{play.game.total()}"</b></dd>
+      <dd>
+        <b>"{play.game.total()}"</b>
+        if play.progress.best > 0 { <small>" best {play.progress.best}"</small> }
+      </dd>
     </div>
   </dl>
 }

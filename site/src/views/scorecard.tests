@@ -13,7 +13,7 @@ test "the pot grows with each jump, and isn't in the total until it's scored" {
 test "a trip loses its own turn's pot, and no other" {
   tab = open_tab("/")
   play_whole_game(tab)
-  expect text_of(tab, ".scorecard dd") == "36 scored | 0 tripped | 10 scored | 46"
+  expect text_of(tab, ".scorecard dd") == "36 scored | 0 tripped | 10 scored | 46 best 46"
   expect text_of(tab, ".result h2") == "Final score: 46"
   expect tab.count(css("button", text: "Next turn")) == 0
 }

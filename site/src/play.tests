@@ -1,0 +1,91 @@
+import test_tabs { css, open_blank_tab, open_tab, wait }
+import ./helpers { first_line, hand, pick, play_cards, play_whole_game, text_of }
+
+with test_tabs
+
+const opening_hand: List<Text> = ["2", "4", "12", "13", "17"]
+
+test "a reload keeps the game, and doesn't undo a trip" {
+  tab = open_tab("/")
+  play_cards(tab, first_line)
+  tab.reload()
+  expect hand(tab) == ["2", "2", "3", "13", "15"] and tab.is_visible("Step out with 10")
+  play_cards(tab, "2>")
+  tab.reload()
+  expect tab.is_visible("Tripped!")
+}
+
+test "today's game and free play don't disturb each other, and a held card stays behind" {
+  tab = open_tab("/")
+  play_cards(tab, "4>")
+  pick(tab, "12")
+  tab.click("Free play")
+  expect tab.is_visible("Step out in 4 beats") and tab.is_disabled(css(".give.left"))
+  tab.click("New game")
+  tab.click("Today's game")
+  expect hand(tab) == ["2", "5", "12", "13", "17"]
+}
+
+test "a free game that's under way is only given up after a yes" {
+  tab = open_tab("/")
+  tab.click("Free play")
+  play_cards(tab, "{tab.texts(css(".hand .fits b"))[0]}>")
+  held = hand(tab)
+  tab.click("New game")
+  tab.click("Keep playing")
+  tab.reload()
+  expect hand(tab) == held
+  tab.click("New game")
+  tab.click("Deal again")
+  expect hand(tab) != held and tab.is_visible("Step out in 4 beats")
+}
+
+test "the best score outlasts a worse game, and the day's game can't be played twice" {
+  tab = open_tab("/")
+  play_whole_game(tab)
+  expect text_of(tab, ".rank") == "You're finding your feet. That's your best so far."
+  tab.click("Keep skipping")
+  for turn in 1..=3 {
+    while not tab.is_visible(css(".result")) { play_cards(tab, "{hand(tab)[0]}>") }
+    if turn < 3 { tab.click("Next turn") }
+  }
+
+  expect text_of(tab, ".rank") == "Scraped knees all round. Your best is 46."
+  tab.click("Today's game")
+  expect tab.is_visible("Final score: 46")
+  tab.click("Keep skipping")
+  expect tab.is_visible("Step out in 4 beats")
+}
+
+test "two tabs take turns at one game, and neither plays a card that has changed" {
+  first = open_tab("/")
+  second = open_tab("/")
+  pick(second, "4")
+  play_cards(first, "4>")
+  wait(100ms)
+  expect second.is_disabled(css(".give.right"))
+  play_cards(second, "12>")
+  wait(100ms)
+  expect hand(first) == ["2", "2", "5", "13", "17"]
+}
+
+test "an open tab gets the new day's game, but not in the middle of the old one" {
+  idle = open_tab("/", browser: "phone")
+  busy = open_tab("/")
+  play_cards(busy, "4>")
+  for tab in [idle, busy] { tab.hide() }
+  wait(24h)
+  for tab in [idle, busy] { tab.show() }
+  expect hand(idle) != opening_hand
+  expect hand(busy) == ["2", "5", "12", "13", "17"]
+}
+
+test "the game can be played when what's saved is nonsense, or nothing can be saved" {
+  tab = open_tab("/")
+  tab.store(:local, "progress", "\{\"free\": 7")
+  tab.reload()
+  expect hand(tab) == opening_hand
+  tab.set_storage_full(true)
+  play_cards(tab, first_line)
+  expect tab.is_visible("Step out with 10")
+}

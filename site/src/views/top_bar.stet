@@ -1,0 +1,52 @@
+// The title, and the choice between today's game and free play.
+import icons { Icon }
+import widgets/dialog
+import widgets/tabs
+import ../play { Mode }
+
+action ask_for_new_game() {
+  skip if running
+
+  if play.is_under_way {
+    is_sure = await dialog.confirm(
+      "Give up this game?",
+      detail: "Its score won't count toward your best.",
+      accept: "Deal again",
+      decline: "Keep playing",
+    )
+    if not is_sure { return }
+  }
+
+  play.deal_free_game()
+}
+
+pub view TopBar() {
+  <header class="top">
+    <h1>
+      <svg viewBox="0 0 40 30" aria-hidden="true">
+        <path d="M 3 15 Q 20 -9 37 15" stroke="var(--moe)"/>
+        <path d="M 3 15 Q 20 39 37 15" stroke="var(--dot)"/>
+        <circle cx="20" cy="15" r="6" fill="var(--you)"/>
+      </svg>
+      "Between Two Ropes"
+    </h1>
+    <div class="modes">
+      <tabs.Tabs
+        id="mode"
+        aria-label="Game"
+        items={Mode.all}
+        selected={play.mode}
+        on.select={play.switch_to(value)}
+      >
+        view label(mode) {
+          if mode == :daily { "Today's game" } else { "Free play" }
+        }
+      </tabs.Tabs>
+      if play.mode == :free {
+        <button class="ghost" on.click={ask_for_new_game()}>
+          <Icon name={icons.shuffle}/>"New game"
+        </button>
+      }
+    </div>
+  </header>
+}
