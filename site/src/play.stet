@@ -30,6 +30,13 @@ pub live saved = @progress.saved(@choice)
 pub live game = @saved.game()
 pub live turn = @game.turn()
 pub live safe_beats = lookahead.safe_beats(@turn.board)
+
+pub live hint: List<Move> = if @game.is_hinted() {
+  lookahead.longest_safe_run(@turn.board)
+} else {
+  []
+}
+
 pub live is_under_way = not @saved.steps.is_empty() and not @game.is_over()
 
 fn today() -> time.Date { locale.local_date(Clock.now()) else time.date(Clock.now()) }
@@ -87,6 +94,7 @@ pub fn give_chosen(side: Side) {
 }
 
 pub fn step_out() { take_step(:step_out) }
+pub fn ask_for_hint() { take_step(:hint) }
 pub fn next_turn() { take_step(:next_turn) }
 
 // A card has to be played even if none fits, and then it makes no difference which.

@@ -1,5 +1,5 @@
 // What the page says about the state of play.
-import ./rules/board { Board, Side, Slot }
+import ./rules/board { Board, Move, Side, Slot }
 import ./rules/rhymes { Rhyme }
 import ./rules/turn { Turn, line_beats, pot_after, rhyme_beats }
 
@@ -22,9 +22,10 @@ pub fn next_ropes(board: Board, side: Side) -> Text {
 }
 
 // What to do now, in a turn that isn't over.
-pub fn advice(turn: Turn, chosen: Slot?, safe_beats: Int) -> Text {
+pub fn advice(turn: Turn, chosen: Slot?, safe_beats: Int, hint: [Move]) -> Text {
   if not turn.can_jump() { return "That's the whole rhyme! Step out and take a bow." }
   if chosen is some(slot) { return about_card(turn.board, slot) }
+  if not hint.is_empty() { return about_hint(turn.board, hint) }
   if turn.can_step_out() { return about_next_line(turn, safe_beats) }
   if safe_beats == 0 { return "Uh-oh. Nothing in your hand is {gap(turn.board)}." }
   "Pick a card {gap(turn.board)}."
@@ -37,6 +38,17 @@ fn about_card(board: Board, slot: Slot) -> Text {
   } else {
     "{card} isn't {gap(board)}. Play it and you'll trip!"
   }
+}
+
+// The last card of a run has no side, since the run ends there either way.
+fn about_hint(board: Board, run: [Move]) -> Text {
+  steps = run[..run.size - 1].map(move => "{board.hand[move.slot]} to {turner_name(move.side)}")
+  last_card = board.hand[run[run.size - 1].slot]
+  if steps.is_empty() {
+    return "Hint: {last_card} is safe, but nothing in sight can follow it."
+  }
+
+  "Hint: {steps.join(", ")}, then {last_card}."
 }
 
 fn about_next_line(turn: Turn, safe_beats: Int) -> Text {

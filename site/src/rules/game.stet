@@ -4,19 +4,24 @@ import json { Json }
 import random
 import ./board { Move }
 import ./dealer
+import ./lookahead { safe_beats }
 import ./rhymes { Rhyme }
 import ./turn { Turn }
 
 pub const turns_in_game = 3
+pub const hints_in_game = 3
 
 pub type TurnIndex = Int where 0 <= it < turns_in_game
-pub type Step = jump(Move) | step_out | next_turn
+pub type Step = jump(Move) | step_out | next_turn | hint
 pub Step is Json
 
 pub type Game {
   pub readonly turns: [Turn; turns_in_game],
   pub readonly rhymes: [Rhyme; turns_in_game],
   pub readonly current: TurnIndex = 0,
+  pub readonly hints_left: Int = hints_in_game,
+  // A hint lasts until this turn's streak gets to here, which is the end of a line.
+  hinted_until: Int = 0,
 }
   claim every index in 0..@current { @turns[index].is_over() }
 
@@ -34,11 +39,15 @@ pub fn Game.rhyme(self) -> Rhyme { @rhymes[@current] }
 pub fn Game.is_over(self) -> Bool { @current == turns_in_game - 1 and @turn().is_over() }
 pub fn Game.total(self) -> Int { @turns[0].score() + @turns[1].score() + @turns[2].score() }
 
+pub fn Game.is_hinted(self) -> Bool { @turn().can_jump() and @turn().streak() < @hinted_until }
+
 pub fn Game.allows(self, step: Step) -> Bool {
   match step {
     :jump(_) => @turn().can_jump()
     :step_out => @turn().can_step_out()
     :next_turn => @turn().is_over() and not @is_over()
+    :hint =>
+      @hints_left > 0 and not @is_hinted() and @turn().can_jump() and safe_beats(@turn().board) > 0
   }
 }
 
@@ -59,7 +68,14 @@ pub fn Game.apply(edit self, step: Step) {
   match step {
     :jump(move) => @turns[@current].jump(move)
     :step_out => @turns[@current].step_out()
-    :next_turn => @current += 1
+    :next_turn => {
+      @current += 1
+      @hinted_until = 0
+    }
+    :hint => {
+      @hints_left -= 1
+      @hinted_until = @turn().streak() + @turn().beats_to_line_end()
+    }
   }
 }
 

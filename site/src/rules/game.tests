@@ -27,3 +27,15 @@ test "a turn can't be skipped, or scored twice" {
 }
 
 test "a seed always deals the same cards" { expect replay(7, []) == Game(7) and Game(7) != Game(8) }
+
+test "there are three hints in a game, and each lasts to the end of a line" {
+  var game = Game(7)
+  for left in reverse 0..3 {
+    expect not game.is_hinted()
+    game.apply(:hint)
+    game.apply(:hint)
+    expect game.is_hinted() and game.hints_left == left
+    bank_first_line(edit game)
+    game.apply(:next_turn)
+  }
+}

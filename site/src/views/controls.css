@@ -38,6 +38,24 @@
   from { opacity: 0; transform: translateY(40%) rotate(8deg); }
 }
 
+.order {
+  position: absolute;
+  top: -0.95rem;
+  min-width: 1.6rem;
+  padding: 0.2rem 0.4rem;
+  border: 2px solid white;
+  border-radius: 1rem;
+  background: var(--ink);
+  color: white;
+  font-size: 0.85rem;
+  font-weight: 700;
+  text-align: center;
+  white-space: nowrap;
+}
+
+.order.left { background: var(--dot); }
+.order.right { background: var(--moe); }
+
 .give { flex-direction: column; gap: 0.1rem; padding: 0.7rem 0.4rem; }
 .give.left { --fill: var(--dot); grid-area: left; }
 .give.right { --fill: var(--moe); grid-area: right; }

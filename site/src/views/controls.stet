@@ -6,7 +6,9 @@ import ../words
 
 pub view Controls() {
   <div class="controls">
-    <p class="advice" role="status">{words.advice(play.turn, play.chosen, play.safe_beats)}</p>
+    <p class="advice" role="status">
+      {words.advice(play.turn, play.chosen, play.safe_beats, play.hint)}
+    </p>
     <GiveButton side={:left}/>
     <div class="hand" role="group" aria-label="Your hand" tabindex="-1">
       for slot in play.turn.board.slots_in_order() key (slot, play.turn.board.hand[slot]) {
@@ -14,7 +16,13 @@ pub view Controls() {
       }
     </div>
     <GiveButton side={:right}/>
-    <div class="actions"><ExitButton/></div>
+    <div class="actions">
+      <ExitButton/>
+      <button class="chunky" disabled={not play.game.allows(:hint)} on.click={play.ask_for_hint()}>
+        <Icon name={icons.lightbulb}/>
+        "Hint ({play.game.hints_left})"
+      </button>
+    </div>
   </div>
 }
 
@@ -31,7 +39,23 @@ view HandCard(slot: Slot) {
     on.click={play.choose(slot)}
   >
     <b>"{@card}"</b>
+    if play.hint.find_where(move => move.slot == slot) is some(order) {
+      <HintBadge
+        order={order}
+        side={if order + 1 < play.hint.size { some(play.hint[order].side) } else { none }}
+      />
+    }
   </button>
+}
+
+view HintBadge(order: Int, side: Side?) {
+  <span class="order" class.left={side == Side.left} class.right={side == Side.right}>
+    match side {
+      some(:left) => "← {order + 1}"
+      some(:right) => "{order + 1} →"
+      none => "{order + 1}"
+    }
+  </span>
 }
 
 view GiveButton(side: Side) {

@@ -1,0 +1,23 @@
+import test_tabs { css, open_tab }
+import ../helpers { play_cards, text_of }
+
+with test_tabs
+
+test "a hint spells out a safe run, follows the play, and goes at the end of the line" {
+  tab = open_tab("/")
+  tab.click("Hint (3)")
+  expect text_of(tab, ".advice") == "Hint: 4 to Moe, 17 to Dot, 13 to Dot, then 12."
+  expect text_of(tab, ".hand button") == "2 | 4 1 → | 12 4 | 13 ← 3 | 17 ← 2"
+  expect tab.is_disabled("Hint (2)")
+  play_cards(tab, "4> <17 <13")
+  expect tab.count(css(".order")) > 0
+  play_cards(tab, "12>")
+  expect tab.count(css(".order")) == 0
+}
+
+test "a hint isn't wasted on a hand that has no safe beat" {
+  tab = open_tab("/")
+  expect tab.is_enabled("Hint (3)")
+  play_cards(tab, "<4")
+  expect tab.is_disabled("Hint (3)")
+}
