@@ -27,7 +27,7 @@
 
 /* The playground's height follows its width, so a short window gets a narrower page. */
 .page { max-width: clamp(68rem, 180dvh - 10rem, 88rem); margin: 0 auto; padding: 0 1rem 1rem; }
-.page p, .page h1, .page h2 { margin-block: 0; }
+main p, main h2, h1 { margin-block: 0; }
 
 main { display: grid; grid-template: "yard scores" auto "yard rhyme" 1fr / minmax(0, 1fr) 22rem; gap: 1rem; }
 
@@ -43,6 +43,13 @@ main { display: grid; grid-template: "yard scores" auto "yard rhyme" 1fr / minma
 }
 
 .ground :focus-visible { outline-color: white; }
+
+dialog { background: var(--paper); }
+dialog h2 { color: var(--ink); font-size: 1.4rem; outline: none; }
+
+[role="tablist"] { gap: 2px; margin: 0; padding: 3px; border: 0; border-radius: 2rem; background: #efe0bd; box-shadow: none; }
+[role="tab"] { height: 2rem; min-height: 0; padding: 0 0.9rem; border: 0; border-radius: 2rem; box-shadow: none; color: var(--ink); }
+[role="tab"][aria-selected="true"] { background: var(--tarmac); color: white; }
 
 /* The game's own buttons, which look thick enough to press. */
 .chunky {

@@ -1,5 +1,6 @@
 import widgets/dialog
 import widgets/tabs
+import ./keys
 import ./play
 import ./views/controls { Controls }
 import ./views/queues { Queues }
@@ -10,7 +11,7 @@ import ./views/scorecard { Scorecard }
 import ./views/top_bar { TopBar }
 
 view Page() {
-  <div class="page light">
+  <div class="page light" on.keydown={keys.press(event)}>
     <TopBar/>
     <tabs.Panel id="mode">
       <main>

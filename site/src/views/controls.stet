@@ -31,6 +31,7 @@ view HandCard(slot: Slot) {
   live fits = play.turn.board.fits(slot)
 
   <button
+    id="card-{slot}"
     class="plain playing-card"
     class.fits={@fits}
     aria-label={if @fits { "{@card}, fits" } else { "{@card}, doesn't fit" }}

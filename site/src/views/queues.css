@@ -84,7 +84,7 @@
   .place-4 { --distance: 2.36; }
   .queued { font-size: calc(var(--unit) * 0.58); }
   .face-down .mark { display: none; }
-  .counter { width: 21cqw; font-size: 0.75rem; }
+  .counter { width: 21cqw; font-size: 0.68rem; }
   .count b { font-size: 1.7rem; }
   .pips i { width: 9px; height: 9px; }
   .outlook { min-height: 2.3em; font-size: 0.7rem; line-height: 1.15; }

@@ -3,6 +3,7 @@ import icons { Icon }
 import widgets/dialog
 import widgets/tabs
 import ../play { Mode }
+import ./help { Help }
 
 action ask_for_new_game() {
   skip if running
@@ -21,6 +22,8 @@ action ask_for_new_game() {
 }
 
 pub view TopBar() {
+  var is_help_open = false
+
   <header class="top">
     <h1>
       <svg viewBox="0 0 40 30" aria-hidden="true">
@@ -48,5 +51,12 @@ pub view TopBar() {
         </button>
       }
     </div>
+    <div class="tools">
+      <button class="ghost" aria-label="How to play" on.click={@is_help_open = true}>
+        <Icon name={icons.circle_question_mark}/>
+        <span class="wide-only">"How to play"</span>
+      </button>
+    </div>
   </header>
+  if @is_help_open { <Help on.close={@is_help_open = false}/> }
 }
