@@ -93,6 +93,12 @@ pub fn give_chosen(side: Side) {
   if @chosen is some(slot) { take_step(:jump(Move { slot, side })) }
 }
 
+// A card that doesn't fit is only picked up, so that a slip of the thumb can't lose the pot.
+pub fn swipe(slot: Slot, side: Side) {
+  @chosen = slot
+  if @turn.board.fits(slot) { give_chosen(side) }
+}
+
 pub fn step_out() { take_step(:step_out) }
 pub fn ask_for_hint() { take_step(:hint) }
 pub fn next_turn() { take_step(:next_turn) }

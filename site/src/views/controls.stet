@@ -1,8 +1,9 @@
 // The player's hand, and the buttons that go with it.
 import icons { Icon }
 import ../play
-import ../rules/board { Side, Slot }
+import ../rules/board { Side }
 import ../words
+import ./hand_card { HandCard }
 
 pub view Controls() {
   <div class="controls">
@@ -24,39 +25,6 @@ pub view Controls() {
       </button>
     </div>
   </div>
-}
-
-view HandCard(slot: Slot) {
-  live card = play.turn.board.hand[slot]
-  live fits = play.turn.board.fits(slot)
-
-  <button
-    id="card-{slot}"
-    class="plain playing-card"
-    class.fits={@fits}
-    aria-label={if @fits { "{@card}, fits" } else { "{@card}, doesn't fit" }}
-    aria-pressed={play.chosen == slot}
-    disabled={not play.turn.can_jump()}
-    on.click={play.choose(slot)}
-  >
-    <b>"{@card}"</b>
-    if play.hint.find_where(move => move.slot == slot) is some(order) {
-      <HintBadge
-        order={order}
-        side={if order + 1 < play.hint.size { some(play.hint[order].side) } else { none }}
-      />
-    }
-  </button>
-}
-
-view HintBadge(order: Int, side: Side?) {
-  <span class="order" class.left={side == Side.left} class.right={side == Side.right}>
-    match side {
-      some(:left) => "← {order + 1}"
-      some(:right) => "{order + 1} →"
-      none => "{order + 1}"
-    }
-  </span>
 }
 
 view GiveButton(side: Side) {

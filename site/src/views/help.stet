@@ -17,7 +17,7 @@ pub view Help(on.close) {
       </li>
       <li>
         <b>"Choose who gets your card. "</b>
-        "Their queue moves up, your card takes its hidden end, and you draw another. Your starred leftovers come round as ropes, so think ahead."
+        "Their queue moves up, your card takes its hidden end, and you draw another. Your starred leftovers come round as ropes, so think ahead. You can swipe a card to its side, too."
       </li>
       <li>
         <b>"Step out to score. "</b>
