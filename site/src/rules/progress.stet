@@ -1,6 +1,8 @@
 // All that's kept from one visit to the next.
 import json { Json }
 import ./game { Game, Step, replay }
+import ./rhymes { Rhyme }
+import ./turn { line_beats }
 
 const days_kept = 7
 
@@ -18,6 +20,7 @@ pub type Progress {
   // The one that was played most recently comes last.
   dailies: List<SavedGame> = [],
   pub readonly best: Int = 0,
+  learned: Map<Rhyme, Int> = Map(),
 }
 
 pub Progress is Json
@@ -31,17 +34,24 @@ pub fn Progress.saved(self, choice: Choice) -> SavedGame {
   }
 }
 
+pub fn Progress.lines_learned(self, rhyme: Rhyme) -> Int { @learned.get(rhyme) else 0 }
+
 pub fn Progress.deal_free_game(edit self, seed: Int) { @free = SavedGame { seed } }
 
 // `seen` is the game that the player was looking at. If another tab has moved it on since, the step
 // is dropped, since it was meant for other cards.
 pub fn Progress.take_step(edit self, choice: Choice, seen: SavedGame, step: Step) {
   claim @best >= old @best
+  claim every rhyme: Rhyme { @lines_learned(rhyme) >= old @lines_learned(rhyme) }
 
   if @saved(choice) != seen or not seen.game().allows(step) { return }
   next = SavedGame { ..seen, steps: seen.steps + [step] }
   game = next.game()
   if game.is_over() { @best = max(@best, game.total()) }
+  if step == :step_out {
+    lines = game.turn().streak() / line_beats
+    @learned[game.rhyme()] = max(@lines_learned(game.rhyme()), lines)
+  }
 
   match choice {
     :daily(day) => {

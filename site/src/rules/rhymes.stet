@@ -1,4 +1,5 @@
 // The skipping rhymes, one of which is chanted in each turn.
+import json { Json }
 
 pub table Rhyme | title: Str {
   goat          | "Granny's Goat"
@@ -14,6 +15,8 @@ pub table Rhyme | title: Str {
   hen           | "Henry's Hen"
   brick         | "Doctor, Doctor"
 }
+
+pub Rhyme is Json
 
 // The words of each beat, line by line.
 pub fn Rhyme.lines(self) -> List<List<Text>> {

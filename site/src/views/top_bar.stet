@@ -4,6 +4,7 @@ import widgets/dialog
 import widgets/tabs
 import ../play { Mode }
 import ./help { Help }
+import ./rhyme_book { RhymeBook }
 
 action ask_for_new_game() {
   skip if running
@@ -23,6 +24,7 @@ action ask_for_new_game() {
 
 pub view TopBar() {
   var is_help_open = false
+  var is_book_open = false
 
   <header class="top">
     <h1>
@@ -52,11 +54,16 @@ pub view TopBar() {
       }
     </div>
     <div class="tools">
+      <button class="ghost" aria-label="Rhyme book" on.click={@is_book_open = true}>
+        <Icon name={icons.book_open}/>
+        <span class="wide-only">"Rhyme book"</span>
+      </button>
       <button class="ghost" aria-label="How to play" on.click={@is_help_open = true}>
         <Icon name={icons.circle_question_mark}/>
         <span class="wide-only">"How to play"</span>
       </button>
     </div>
   </header>
+  if @is_book_open { <RhymeBook on.close={@is_book_open = false}/> }
   if @is_help_open { <Help on.close={@is_help_open = false}/> }
 }
