@@ -1,5 +1,6 @@
 import widgets/dialog
 import widgets/tabs
+import widgets/toasts
 import ./keys
 import ./play
 import ./views/controls { Controls }
@@ -21,6 +22,7 @@ view Page() {
       </main>
     </tabs.Panel>
     <dialog.ConfirmDialog/>
+    <toasts.ToastList/>
   </div>
 }
 

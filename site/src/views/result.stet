@@ -1,5 +1,6 @@
 // What takes the hand's place when a turn is over.
 import ../play
+import ../share
 import ../words
 
 pub view TurnResult() {
@@ -28,6 +29,7 @@ view GameResult() {
     } else {
       <button class="chunky gold" autofocus on.click={play.deal_free_game()}>"Play again"</button>
     }
+    <button class="chunky" on.click={share.copy_result()}>"Copy result"</button>
   </div>
   if play.mode == :daily { <p class="detail">"There's a new daily game tomorrow."</p> }
 }
