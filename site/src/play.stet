@@ -7,6 +7,7 @@ import ./rules/board { Move, Side, Slot }
 import ./rules/game { Step }
 import ./rules/lookahead
 import ./rules/progress { Choice, Progress }
+import ./sound
 
 pub type Mode = daily | free
 Mode is Json
@@ -77,9 +78,11 @@ pub fn go_on_to_free_play() {
 }
 
 fn take_step(step: Step) {
+  if not @game.allows(step) { return }
   (which, seen) = (@choice, @saved)
   @kept.change(it => it.take_step(which, seen, step))
   @chosen = none
+  if step != :hint { sound.announce(@turn) }
 }
 
 // Choosing the same card again puts it back.

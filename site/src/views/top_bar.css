@@ -5,7 +5,8 @@ h1 svg { width: 1.7em; fill: none; stroke-width: 4; stroke-linecap: round; }
 
 .modes { display: flex; align-items: center; gap: 0.75rem; }
 .tools { display: flex; margin-left: auto; }
-.ghost { color: var(--ink); }
+.ghost { background: none; color: var(--ink); }
+.ghost:hover { background: #efe0bd; }
 
 @media (width < 62rem) {
   .top { gap: 0 0.25rem; padding-block: 0.25rem 0.5rem; }

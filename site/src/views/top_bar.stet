@@ -3,6 +3,7 @@ import icons { Icon }
 import widgets/dialog
 import widgets/tabs
 import ../play { Mode }
+import ../sound
 import ./help { Help }
 import ./rhyme_book { RhymeBook }
 
@@ -54,6 +55,9 @@ pub view TopBar() {
       }
     </div>
     <div class="tools">
+      <button class="ghost" aria-label="Sound" aria-pressed={sound.is_on} on.click={sound.toggle()}>
+        <Icon name={if sound.is_on { icons.volume_2 } else { icons.volume_x }}/>
+      </button>
       <button class="ghost" aria-label="Rhyme book" on.click={@is_book_open = true}>
         <Icon name={icons.book_open}/>
         <span class="wide-only">"Rhyme book"</span>
