@@ -37,7 +37,7 @@ main { display: grid; grid-template: "yard scores" auto "yard rhyme" 1fr / minma
   --ring: white;
   display: grid;
   grid-template-rows: auto minmax(13.5rem, auto);
-  gap: 0.7rem;
+  gap: 0.5rem;
   padding: 0.25rem 2cqw 1.1rem;
   color: var(--chalk);
 }

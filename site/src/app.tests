@@ -1,4 +1,4 @@
-import test_tabs { css, open_tab }
+import test_tabs { css, open_tab, wait }
 import ./helpers { first_line, hand, pick, play_cards, second_line, text_of }
 
 with test_tabs
@@ -80,4 +80,18 @@ test "a card can be put back, and a double click plays only one" {
   pick(tab, "4")
   tab.double_click(css(".give.right"))
   expect tab.is_visible("Step out in 3 beats")
+}
+
+test "nothing spills off the side of a phone or a tablet" {
+  tab = open_tab("/")
+  tab.click("Free play")
+  tab.click("Hint (3)")
+  for width in [340, 390, 600, 768, 1024] {
+    tab.resize(width, 800)
+    wait(1s)
+    expect not tab.overflows_horizontally(css("html"))
+    for box in tab.bounding_boxes(css(".queued, .ground button")) {
+      expect box.x >= 8.0 and box.x + box.width <= F64(width) - 8.0
+    }
+  }
 }

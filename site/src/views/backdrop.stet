@@ -16,7 +16,7 @@ pub view Backdrop() {
   <circle cx="-215" cy="40" r="42" fill="#fff6c9" opacity="0.5"/>
   <circle cx="-215" cy="40" r="28" fill="#fff1a8"/>
   <Cloud x={-330} y={112}/>
-  <Cloud x={210} y={62}/>
+  <Cloud x={130} y={50}/>
   <House x={-450} top={150}/>
   <House x={-290} top={188}/>
   <House x={190} top={180}/>

@@ -7,3 +7,5 @@ li { margin: 0; }
 .example .left { background: var(--dot); color: white; }
 .example .right { background: var(--moe); color: white; }
 .example .fits { background: var(--you); color: var(--ink); }
+
+.chunky { display: flex; margin: 1rem auto 0; }

@@ -4,7 +4,7 @@
   display: grid;
   grid-template-columns: 1fr auto 1fr;
   align-items: center;
-  gap: 1cqw;
+  gap: 0.25rem 1cqw;
 }
 
 .queue {
@@ -64,19 +64,29 @@
 .face-down .mark { position: static; font-size: 0.9em; }
 .face-down .mark :global(svg) { fill: var(--paper); }
 
-.counter { --tone: var(--chalk-green); width: 10.5rem; color: var(--tone); text-align: center; transition: opacity 0.3s; }
+.caption { display: flex; grid-row: 2; color: #c5c8d8; font-size: 0.75rem; white-space: nowrap; }
+.caption.left { grid-column: 1; flex-direction: row-reverse; }
+.caption.right { grid-column: 3; }
+.caption span { display: flex; justify-content: center; width: calc(var(--unit) * 1.9); }
+.caption span:first-child { width: var(--unit); color: var(--chalk); }
+
+.counter { grid-area: 1 / 2 / 3 / 3; --tone: var(--chalk-green); width: 20cqw; color: var(--tone); text-align: center; transition: opacity 0.3s; }
 .counter.short { --tone: var(--chalk-orange); }
 .counter.idle { visibility: hidden; }
 .count { font-weight: 700; line-height: 1.15; }
 .count b { display: block; font-size: 2.5rem; line-height: 1; }
-.outlook { color: var(--chalk); font-size: 0.8rem; }
+.outlook { color: var(--chalk); font-size: clamp(0.68rem, 1.6cqw, 0.82rem); }
 
 .pips { display: flex; justify-content: center; gap: 4px; margin: 5px 0 3px; }
 .pips i { width: 11px; height: 11px; border-radius: 50%; background: #fff2; transition: background 0.3s; }
 .pips .needed { border: 2px solid var(--tone); background: none; }
 .pips .safe { background: var(--tone); }
 
-@container (width < 40rem) {
+@container (width < 42rem) {
+  .caption { display: none; }
+}
+
+@container (width < 36rem) {
   .queues { --unit: 11.4cqw; gap: 0; }
   .place-1 { --distance: 0.95; }
   .place-2 { --distance: 1.77; }

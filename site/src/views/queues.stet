@@ -10,6 +10,12 @@ pub view Queues() {
     <QueueCards side={:left}/>
     <Counter/>
     <QueueCards side={:right}/>
+    for side in Side.all {
+      <p class="caption {side.name}" aria-hidden="true">
+        <span>"{words.turner_name(side)}'s rope"</span>
+        <span>"coming up"</span>
+      </p>
+    }
   </div>
 }
 

@@ -1,4 +1,5 @@
-.result { display: grid; place-content: center; justify-items: center; gap: 0.7rem; text-align: center; text-wrap: balance; animation: appear 0.5s ease-out; }
+.result { display: grid; place-content: center; justify-items: center; gap: 0.7rem; text-align: center; animation: appear 0.5s ease-out; }
+p { text-wrap: balance; }
 h2 { color: var(--you); font-size: 2rem; font-weight: 800; line-height: 1.1; }
 h2.tripped { color: var(--chalk-orange); }
 .rank { font-weight: 700; }

@@ -31,5 +31,5 @@ view GameResult() {
     }
     <button class="chunky" on.click={share.copy_result()}>"Copy result"</button>
   </div>
-  if play.mode == :daily { <p class="detail">"There's a new daily game tomorrow."</p> }
+  if play.mode == :daily { <p class="detail">"There's a new game every day."</p> }
 }

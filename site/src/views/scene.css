@@ -25,7 +25,7 @@
 
 .shadow { fill: #0004; }
 .player { animation: leap 0.6s, bounce 0.35s 0.6s ease-out infinite alternate; }
-.player.cheering { animation: cheer 0.32s ease-out 8 alternate; }
+.player.cheering { transform: translateY(8px) scale(1.25); animation: cheer 0.32s ease-out 8 alternate; }
 .player.tripped { transform-origin: 0 -50px; animation: tumble 0.8s; }
 
 @keyframes leap {

@@ -7,6 +7,7 @@ import ../rules/turn { Turn }
 import ../words
 import ./backdrop { Backdrop }
 import ./children { Jumper, Mood, Turner, hand_height, reach }
+import ./confetti { Confetti }
 
 const ground = 305
 const hands_y = ground - hand_height
@@ -36,6 +37,7 @@ fn mood(turn: Turn, safe_beats: Int) -> Mood {
 }
 
 pub view Scene() {
+  live has_stepped_out = play.turn.stage == :stepped_out
   live board = play.turn.board
   live turners_mood = if play.turn.is_over() { mood(play.turn, play.safe_beats) } else { Mood.calm }
 
@@ -46,18 +48,17 @@ pub view Scene() {
     aria-label="Dot's rope is at {@board.left.rope()}, and Moe's is at {@board.right.rope()}"
   >
     <Backdrop/>
-    <Ropes/>
+    if @has_stepped_out { <SlackRopes/> } else { <Ropes/> }
     <g transform="translate({-@turner_x} {ground})"><Turner side={:left} mood={@turners_mood}/></g>
     <g transform="translate({@turner_x} {ground}) scale(-1 1)">
       <Turner side={:right} mood={@turners_mood}/>
     </g>
     <Player/>
-    for side in Side.all {
-      <RopeTag
-        card={@board.queue(side).rope()}
-        x={if side == :left { -84 } else { 84 }}
-        side={side}
-      />
+    if @has_stepped_out {
+      <Confetti pieces={play.turn.streak() * 6}/>
+    } else {
+      <RopeTag card={@board.left.rope()} x={-84} side={Side.left}/>
+      <RopeTag card={@board.right.rope()} x={84} side={Side.right}/>
     }
     <Chant/>
   </svg>
@@ -80,13 +81,20 @@ view Ropes() {
       class="gap"
       d="{rope_path(@board.left.rope())} {curve_to(-@span, @board.right.rope())} Z"
     />
-    for side in Side.all {
-      <path class="rope {side.name}" d={rope_path(@board.queue(side).rope())}/>
-      <path class="beads" d={rope_path(@board.queue(side).rope())}/>
-    }
+    for side in Side.all { <Rope side={side} card={@board.queue(side).rope()}/> }
     if @tried is some(card) { <path class="tried" d={rope_path(card)}/> }
   </g>
   if @tried is some(card) { <RopeTag card={card} x={-136}/> }
+}
+
+view SlackRopes() {
+  <Rope side={:left} card={1}/>
+  <Rope side={:right} card={2}/>
+}
+
+view Rope(side: Side, card: Card) {
+  <path class="rope {side.name}" d={rope_path(card)}/>
+  <path class="beads" d={rope_path(card)}/>
 }
 
 view RopeTag(card: Card, x: Int, side: Side? = none) {
@@ -122,16 +130,24 @@ view Player() {
 
 // Whoever took the last card calls out that beat's words.
 view Chant() {
-  if play.turn.jumps.last() is some(jump) and not play.turn.is_over() {
-    x = if jump.side == :left { 100 - @half_width } else { @half_width - 100 }
-    <g key={play.turn.streak()} class="chant" transform="translate({x} 40)">
-      <rect x="-86" y="-24" width="172" height="46" rx="23"/>
-      <path
-        d={
-          if jump.side == :left { "M -34 20 l 2 20 l 22 -20" } else { "M 34 20 l -2 20 l -22 -20" }
-        }
-      />
-      <text y="7">{words.chant(play.game.rhyme(), play.turn.streak() - 1)}</text>
-    </g>
+  if play.turn.is_over() { return }
+  if play.turn.jumps.last() is some(jump) {
+    <Bubble
+      key={play.turn.streak()}
+      side={jump.side}
+      text={words.chant(play.game.rhyme(), play.turn.streak() - 1)}
+    />
+  } else {
+    <Bubble side={:left} text="In you come!"/>
   }
+}
+
+view Bubble(side: Side, text: Str) {
+  live toward = if side == :left { -1 } else { 1 }
+
+  <g class="chant" transform="translate({@toward * (@half_width - 100)} 40)">
+    <rect x="-86" y="-24" width="172" height="46" rx="23"/>
+    <path d="M {@toward * 34} 20 l {@toward * -2} 20 l {@toward * -22} -20"/>
+    <text y="7">{text}</text>
+  </g>
 }

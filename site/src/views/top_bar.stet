@@ -29,11 +29,7 @@ pub view TopBar() {
 
   <header class="top">
     <h1>
-      <svg viewBox="0 0 40 30" aria-hidden="true">
-        <path d="M 3 15 Q 20 -9 37 15" stroke="var(--moe)"/>
-        <path d="M 3 15 Q 20 39 37 15" stroke="var(--dot)"/>
-        <circle cx="20" cy="15" r="6" fill="var(--you)"/>
-      </svg>
+      <img src="/icon.svg" alt="" width="40" height="40"/>
       "Between Two Ropes"
     </h1>
     <div class="modes">
@@ -60,11 +56,11 @@ pub view TopBar() {
       </button>
       <button class="ghost" aria-label="Rhyme book" on.click={@is_book_open = true}>
         <Icon name={icons.book_open}/>
-        <span class="wide-only">"Rhyme book"</span>
+        <span>"Rhyme book"</span>
       </button>
       <button class="ghost" aria-label="How to play" on.click={@is_help_open = true}>
         <Icon name={icons.circle_question_mark}/>
-        <span class="wide-only">"How to play"</span>
+        <span>"How to play"</span>
       </button>
     </div>
   </header>
