@@ -95,3 +95,9 @@ test "nothing spills off the side of a phone or a tablet" {
     }
   }
 }
+
+test "clicking about at random never breaks the page" {
+  set_time_limit(120s)
+  tab = open_tab("/")
+  tab.run_random_steps(120)
+}

@@ -32,12 +32,7 @@ pub live game = @saved.game()
 pub live turn = @game.turn()
 pub live safe_beats = lookahead.safe_beats(@turn.board)
 
-pub live hint: List<Move> = if @game.is_hinted() {
-  lookahead.longest_safe_run(@turn.board)
-} else {
-  []
-}
-
+pub live hint = @game.hint()
 pub live is_under_way = not @saved.steps.is_empty() and not @game.is_over()
 
 fn today() -> time.Date { locale.local_date(Clock.now()) else time.date(Clock.now()) }

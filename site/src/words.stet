@@ -45,7 +45,7 @@ fn about_hint(board: Board, run: [Move]) -> Text {
   steps = run[..run.size - 1].map(move => "{board.hand[move.slot]} to {turner_name(move.side)}")
   last_card = board.hand[run[run.size - 1].slot]
   if steps.is_empty() {
-    return "Hint: {last_card} is safe, but nothing in sight can follow it."
+    return "Hint: play {last_card}. That's as far as the safe run goes."
   }
 
   "Hint: {steps.join(", ")}, then {last_card}."

@@ -4,9 +4,9 @@ import json { Json }
 import random
 import ./board { Move }
 import ./dealer
-import ./lookahead { safe_beats }
+import ./lookahead { longest_safe_run, safe_beats }
 import ./rhymes { Rhyme }
-import ./turn { Turn }
+import ./turn { Turn, rhyme_beats }
 
 pub const turns_in_game = 3
 pub const hints_in_game = 3
@@ -40,6 +40,13 @@ pub fn Game.is_over(self) -> Bool { @current == turns_in_game - 1 and @turn().is
 pub fn Game.total(self) -> Int { @turns[0].score() + @turns[1].score() + @turns[2].score() }
 
 pub fn Game.is_hinted(self) -> Bool { @turn().can_jump() and @turn().streak() < @hinted_until }
+
+// The run to show while a hint lasts, as far as the end of the rhyme.
+pub fn Game.hint(self) -> List<Move> {
+  if not @is_hinted() { return [] }
+  run = longest_safe_run(@turn().board)
+  run[..min(run.size, rhyme_beats - @turn().streak())]
+}
 
 pub fn Game.allows(self, step: Step) -> Bool {
   match step {
