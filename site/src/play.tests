@@ -1,4 +1,4 @@
-import test_tabs { css, open_blank_tab, open_tab, wait }
+import test_tabs { css, open_tab, wait }
 import ./helpers { first_line, hand, pick, play_cards, play_whole_game, text_of }
 
 with test_tabs

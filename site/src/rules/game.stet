@@ -4,7 +4,7 @@ import json { Json }
 import random
 import ./board { Move }
 import ./dealer
-import ./lookahead { longest_safe_run, safe_beats }
+import ./lookahead { is_safe_run, longest_safe_run, none_played, safe_beats }
 import ./rhymes { Rhyme }
 import ./turn { Turn, rhyme_beats }
 
@@ -43,6 +43,8 @@ pub fn Game.is_hinted(self) -> Bool { @turn().can_jump() and @turn().streak() < 
 
 // The run to show while a hint lasts, as far as the end of the rhyme.
 pub fn Game.hint(self) -> List<Move> {
+  claim is_safe_run(@turn().board, result, none_played, 0, 0)
+
   if not @is_hinted() { return [] }
   run = longest_safe_run(@turn().board)
   run[..min(run.size, rhyme_beats - @turn().streak())]
@@ -65,6 +67,15 @@ pub fn Game.apply(edit self, step: Step) {
   claim @total()
     == before.total()
       + if step == :step_out and before.turn().can_step_out() { before.turn().pot() } else { 0 }
+
+  // Every jump reaches the turn that's being played.
+  claim if step is :jump(move) and before.turn().can_jump() {
+    if before.turn().board.fits(move.slot) {
+      @turn().streak() == before.turn().streak() + 1 and not @turn().is_over()
+    } else {
+      @turn().stage is :tripped(_)
+    }
+  }
 
   // A turn that's over can't be played again.
   claim every index: TurnIndex {

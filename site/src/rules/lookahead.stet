@@ -37,7 +37,17 @@ pub fn longest_safe_run(board: Board) -> List<Move> {
   search(board, none_played, 0, 0)
 }
 
-pub fn safe_beats(board: Board) -> Int { longest_safe_run(board).size }
+pub fn safe_beats(board: Board) -> Int {
+  claim any run: List<Move> {
+    is_safe_run(board, run, none_played, 0, 0) and run.size == result
+  }
+
+  claim every run: List<Move> {
+    if is_safe_run(board, run, none_played, 0, 0) { run.size <= result }
+  }
+
+  longest_safe_run(board).size
+}
 
 type Spent = Int where 0 <= it <= face_up
 

@@ -52,3 +52,22 @@ test "the counter agrees with a model that can't see the hidden cards" (board: B
   expect safe_beats(board)
     == model(numbers(board.left.cards[..3]), numbers(board.right.cards[..3]), numbers(board.hand))
 }
+
+test "the run holds up when the hidden cards are swapped" (
+  seen: Board,
+  hidden: [Card; 4],
+  draws: [Card; 5],
+) {
+  (left, right) = (seen.left.cards, seen.right.cards)
+  var real = Board {
+    left: Queue([left[0], left[1], left[2], hidden[0], hidden[1]]),
+    right: Queue([right[0], right[1], right[2], hidden[2], hidden[3]]),
+    hand: seen.hand,
+  }
+
+  expect safe_beats(real) == safe_beats(seen)
+  for beat, move in longest_safe_run(seen) {
+    expect real.fits(move.slot)
+    real = real.after(move, draws[beat])
+  }
+}
