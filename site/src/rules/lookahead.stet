@@ -62,6 +62,7 @@ fn search(board: Board, played: Played, left: Spent, right: Spent) -> List<Move>
   if left == face_up or right == face_up { return best }
 
   for slot in 0..hand_size {
+    // `best` is a safe run, and none that starts with an earlier slot is longer.
     invariant is_safe_run(board, best, played, left, right)
     invariant every run: List<Move> {
       if run.size > 0 and run[0].slot < slot and is_safe_run(board, run, played, left, right) {
