@@ -24,7 +24,7 @@
 .peak { stroke: #1c4d99; stroke-width: 7; }
 
 .sitting { translate: 0 26px; }
-.dizzy { fill: none; stroke: #f59e0b; stroke-width: 4; stroke-dasharray: 14 12; animation: reel 0.5s linear infinite; }
+.dizzy { fill: none; stroke: #f59e0b; stroke-width: 4; stroke-dasharray: 14 12; animation: reel 0.5s linear 10; }
 
 @keyframes reel {
   to { stroke-dashoffset: 26; }
