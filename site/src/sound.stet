@@ -39,9 +39,18 @@ fn play_notes(frequencies: [F64], seconds_apart: F64) {
   if not @is_on { return }
   if @audio is none and window.supports("AudioContext") { @audio = AudioContext() }
   context = @audio else return
+  if context.state != :running { wake_audio() }
   for index, frequency in frequencies {
     pluck(context, frequency, context.current_time + F64(index) * seconds_apart)
   }
+}
+
+// A phone suspends the sound during a call, and may not start it again by itself.
+action wake_audio() {
+  restart if running
+
+  context = @audio else return
+  await context.resume()
 }
 
 fn pluck(context: AudioContext, frequency: F64, start: F64) {
