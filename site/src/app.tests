@@ -37,9 +37,11 @@ test "the counter follows the cards, and says whether it covers the line" {
   expect text_of(tab, ".counter p") == "3 safe beats | the next line needs 4"
   play_cards(tab, "15>")
   expect text_of(tab, ".counter p") == "1 safe beat | this line needs 3"
+  expect tab.count(css(".counter.short")) == 1
   expect tab.count(css(".pips .safe")) == 1 and tab.count(css(".pips .needed")) == 3
   play_cards(tab, "3>")
   expect text_of(tab, ".counter p") == "2 safe beats | enough for this line"
+  expect tab.count(css(".counter.short")) == 0
 }
 
 test "stepping out at the end of a line scores the pot, and the next turn has new cards" {

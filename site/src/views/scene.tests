@@ -36,3 +36,10 @@ test "each jump gets its beat of the rhyme" {
   play_cards(tab, "12> 17> 5> 15>")
   expect text_of(tab, ".chant") == "Gave him"
 }
+
+test "the shaded gap goes out along one rope and back along the other" {
+  tab = open_tab("/")
+  expect tab.attribute(css(".gap"), "d") == "M -330 159 Q 0 397 330 159 Q 0 201 -330 159 Z"
+  expect tab.attribute(css(".rope.left"), "d") == "M -330 159 Q 0 397 330 159"
+  expect tab.attribute(css(".rope.right"), "d") == "M -330 159 Q 0 201 330 159"
+}

@@ -17,3 +17,10 @@ test "a trip loses its own turn's pot, and no other" {
   expect text_of(tab, ".result h2") == "Final score: 46"
   expect tab.count(css("button", text: "Next turn")) == 0
 }
+
+test "a game that isn't finished sets no best score" {
+  tab = open_tab("/")
+  play_cards(tab, first_line)
+  tab.click("Step out with 10")
+  expect text_of(tab, ".scorecard dd") == "10 scored | – | – | 10"
+}
