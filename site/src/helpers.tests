@@ -4,11 +4,21 @@
 //   1      2 12 6 11 11    9 20 18 6 17    2 4 12 13 17    5 2 3 15 19 3 14 14 6 8 19 7
 //   2      1 5 9 16 8      16 18 10 4 9    2 4 5 10 13     19 10 6 16 17 8 17 3
 //   3      15 10 1 4 11    7 9 8 13 12     3 8 9 13 19     18 15 2 4 11 12 4 7
-import test_tabs { BrowserTab, css }
+import test_tabs { BrowserTab, css, open_blank_tab }
 
 // "4>" gives a 4 to Moe on the right, and "<13" gives a 13 to Dot on the left.
 pub const first_line = "4> 12> 17> 5>"
 pub const second_line = "15> 3> 3> <13"
+
+// Opens the page with this JSON as its saved progress. The sound is off, since a test that makes
+// none can stay in the simulated browser, which is much quicker.
+pub fn open_saved(progress: Str) -> BrowserTab {
+  tab = open_blank_tab()
+  tab.store(:local, "sound", "false")
+  tab.store(:local, "progress", progress)
+  tab.visit("/")
+  tab
+}
 
 // A hand may have two of a number, so this finds the first by its position.
 pub fn pick(tab: BrowserTab, number: Str) {
@@ -35,4 +45,12 @@ pub fn play_whole_game(tab: BrowserTab) {
   tab.click("Next turn")
   play_cards(tab, "<13 <8 3> 2>")
   tab.click("Step out with 10")
+}
+
+// Plays the lowest card until each turn ends, and never steps out.
+pub fn trip_three_times(tab: BrowserTab) {
+  for turn in 1..=3 {
+    while not tab.is_visible(css(".result")) { play_cards(tab, "{hand(tab)[0]}>") }
+    if turn < 3 { tab.click("Next turn") }
+  }
 }

@@ -1,5 +1,8 @@
 import test_tabs { css, open_tab, wait }
-import ./helpers { first_line, hand, pick, play_cards, play_whole_game, text_of }
+import ./helpers {
+  first_line, hand, open_saved, pick, play_cards, play_whole_game, second_line, text_of,
+  trip_three_times,
+}
 
 with test_tabs
 
@@ -45,16 +48,46 @@ test "the best score outlasts a worse game, and the day's game can't be played t
   play_whole_game(tab)
   expect text_of(tab, ".rank") == "You're finding your feet. That's your best so far."
   tab.click("Keep skipping")
-  for turn in 1..=3 {
-    while not tab.is_visible(css(".result")) { play_cards(tab, "{hand(tab)[0]}>") }
-    if turn < 3 { tab.click("Next turn") }
-  }
-
+  trip_three_times(tab)
   expect text_of(tab, ".rank") == "Scraped knees all round. Your best is 46."
   tab.click("Today's game")
   expect tab.is_visible("Final score: 46")
   tab.click("Keep skipping")
   expect tab.is_visible("Step out in 4 beats")
+}
+
+test "a better game raises the best score, but only once it's finished" {
+  tab = open_saved(`{"free": {"seed": 1}, "best": 20}`)
+  play_cards(tab, "{first_line} {second_line}")
+  tab.click("Step out with 36")
+  expect text_of(tab, ".total dd") == "36 best 20"
+  tab.click("Next turn")
+  play_cards(tab, "10> 19>")
+  tab.click("Next turn")
+  play_cards(tab, "3>")
+  tab.reload()
+  expect text_of(tab, ".total dd") == "36 best 36"
+}
+
+test "each way to deal a free game keeps the best score, the rhyme book and today's game" {
+  tab = open_saved(`{"free": {"seed": 1}}`)
+  play_whole_game(tab)
+  tab.click("Keep skipping")
+  for button in ["New game", "Play again", "Keep skipping"] {
+    dealt = hand(tab)
+    trip_three_times(tab)
+    if button == "Keep skipping" { tab.click("Today's game") }
+    tab.click(button)
+    tab.reload()
+    expect hand(tab) != dealt
+      and text_of(tab, ".scorecard dd") == "0 in the pot | – | – | 0 best 46"
+    tab.click("Rhyme book")
+    expect tab.count(css(".book .line")) == 3
+    tab.click("Close")
+  }
+
+  tab.click("Today's game")
+  expect tab.is_visible("Final score: 46")
 }
 
 test "two tabs take turns at one game, and neither plays a card that has changed" {

@@ -22,27 +22,74 @@ pub type Progress {
   pub readonly best: Int = 0,
   learned: Map<Rhyme, Int> = Map(),
 }
+  // Nothing that's done to it lowers the best score or takes a line out of the book.
+  claim every method { @best >= old @best }
+  claim every method {
+    every rhyme: Rhyme { @lines_learned(rhyme) >= old @lines_learned(rhyme) }
+  }
 
 pub Progress is Json
 
-pub fn Progress.new(free_seed: Int) -> Progress { Progress { free: SavedGame { seed: free_seed } } }
+pub fn Progress.new(free_seed: Int) -> Progress {
+  claim result.best == 0 and every rhyme: Rhyme { result.lines_learned(rhyme) == 0 }
+
+  Progress { free: SavedGame { seed: free_seed } }
+}
 
 pub fn Progress.saved(self, choice: Choice) -> SavedGame {
+  // A day's cards depend on the day alone, whoever is playing and whatever they've played.
+  claim if choice is :daily(day) { result.seed == day }
+
   match choice {
-    :daily(day) => @dailies.last_where(saved => saved.seed == day) else SavedGame { seed: day }
+    :daily(day) => find_daily(@dailies, day)
     :free => @free
   }
 }
 
 pub fn Progress.lines_learned(self, rhyme: Rhyme) -> Int { @learned.get(rhyme) else 0 }
 
-pub fn Progress.deal_free_game(edit self, seed: Int) { @free = SavedGame { seed } }
+pub fn Progress.deal_free_game(edit self, seed: Int) {
+  claim identical(self, Progress { ..old self, free: SavedGame { seed, steps: [] } })
+
+  @free = SavedGame { seed }
+}
 
 // `seen` is the game that the player was looking at. If another tab has moved it on since, the step
 // is dropped, since it was meant for other cards.
 pub fn Progress.take_step(edit self, choice: Choice, seen: SavedGame, step: Step) {
-  claim @best >= old @best
-  claim every rhyme: Rhyme { @lines_learned(rhyme) >= old @lines_learned(rhyme) }
+  spec before = old self
+  spec is_taken = before.saved(choice) == seen and seen.game().allows(step)
+
+  claim if is_taken {
+    @saved(choice).seed == seen.seed and @saved(choice).steps == seen.steps + [step]
+  } else {
+    identical(self, before)
+  }
+
+  // A finished game raises the best score to its total, and nothing else raises it.
+  claim if is_taken and @saved(choice).game().is_over() {
+    @best == max(before.best, @saved(choice).game().total())
+  } else {
+    @best == before.best
+  }
+
+  // Stepping out puts the lines that were jumped in the book, and nothing else adds to it.
+  claim every rhyme: Rhyme {
+    if is_taken and step == :step_out and rhyme == @saved(choice).game().rhyme() {
+      @lines_learned(rhyme)
+        == max(before.lines_learned(rhyme), @saved(choice).game().turn().streak() / 4)
+    } else {
+      @lines_learned(rhyme) == before.lines_learned(rhyme)
+    }
+  }
+
+  // The other games stay as they were, except that a daily game may push out an old one.
+  claim choice == :free or @saved(:free) == before.saved(:free)
+  claim every day: Int {
+    choice == :daily(day)
+      or @saved(:daily(day)) == before.saved(:daily(day))
+      or (choice is :daily(played) and pushes_out(before.dailies, played, day))
+  }
 
   if @saved(choice) != seen or not seen.game().allows(step) { return }
   next = SavedGame { ..seen, steps: seen.steps + [step] }
@@ -54,11 +101,31 @@ pub fn Progress.take_step(edit self, choice: Choice, seen: SavedGame, step: Step
   }
 
   match choice {
-    :daily(day) => {
-      @dailies.retain(saved => saved.seed != day)
-      @dailies.push(next)
-      if @dailies.size > days_kept { _ = @dailies.remove(0) }
-    }
+    :daily(_) => keep_daily(edit @dailies, next)
     :free => @free = next
   }
+}
+
+fn find_daily(dailies: [SavedGame], day: Int) -> SavedGame {
+  dailies.last_where(saved => saved.seed == day) else SavedGame { seed: day }
+}
+
+// Playing one day pushes out another only if seven others are kept, and it's the oldest of those.
+spec fn pushes_out(dailies: [SavedGame], played: Int, day: Int) -> Bool {
+  others = dailies.filter(saved => saved.seed != played)
+  others.size >= 7 and others[0].seed == day
+}
+
+fn keep_daily(edit dailies: List<SavedGame>, played: SavedGame) {
+  spec before = old dailies
+  claim find_daily(dailies, played.seed) == played
+  claim every day: Int {
+    day == played.seed
+      or find_daily(dailies, day) == find_daily(before, day)
+      or pushes_out(before, played.seed, day)
+  }
+
+  dailies.retain(saved => saved.seed != played.seed)
+  dailies.push(played)
+  if dailies.size > days_kept { _ = dailies.remove(0) }
 }

@@ -1,5 +1,5 @@
 import test_tabs { css, open_tab, wait }
-import ../helpers { play_cards, play_whole_game, text_of }
+import ../helpers { first_line, open_saved, play_cards, play_whole_game, text_of }
 
 with test_tabs
 
@@ -17,6 +17,28 @@ test "the book has the lines that were scored, and none from a turn that tripped
     "Gave him quite a nasty stare.",
   ]
   expect text_of(tab, ".tally").starts_with("0 of 12 finished.")
+}
+
+test "a longer streak adds lines to a rhyme, and a shorter one takes none away" {
+  tab = open_saved(`{"free": {"seed": 1}, "learned": [["hen", 1], ["goat", 3]]}`)
+  play_whole_game(tab)
+  tab.click("Rhyme book")
+  expect tab.texts(css(".book .line")) == [
+    "Granny's goat ate my coat,",
+    "Burped a button, bought a boat,",
+    "Sailed to town to see the queen,",
+    "Henry's hen laid something square,",
+    "Gave him quite a nasty stare.",
+  ]
+  expect text_of(tab, ".tally").starts_with("0 of 12 finished.")
+}
+
+test "a line that was jumped before a trip isn't kept" {
+  tab = open_saved(`{"free": {"seed": 1}}`)
+  play_cards(tab, "{first_line} 2>")
+  expect tab.is_visible("Tripped!")
+  tab.click("Rhyme book")
+  expect tab.count(css(".book article")) == 12 and tab.count(css(".book .line")) == 0
 }
 
 test "a whole rhyme ends the jumping, scores 136, and is finished in the book" {
