@@ -6,7 +6,7 @@ import ./board { Move }
 import ./dealer
 import ./lookahead { is_safe_run, longest_safe_run, none_played, safe_beats }
 import ./rhymes { Rhyme }
-import ./turn { Turn, rhyme_beats }
+import ./turn { Turn, line_beats, rhyme_beats }
 
 pub const turns_in_game = 3
 pub const hints_in_game = 3
@@ -24,8 +24,14 @@ pub type Game {
   hinted_until: Int = 0,
 }
   claim every index in 0..@current { @turns[index].is_over() }
+  claim @hinted_until % line_beats == 0 and @hinted_until <= @turns[@current].jumps.size + line_beats
+  claim 0 <= @hints_left <= 3
+  // A hint that's been spent never comes back.
+  claim every method { @hints_left <= old @hints_left }
 
 pub fn Game.new(seed: Int) -> Game {
+  claim result.hints_left == 3 and not result.is_hinted()
+
   var rng = random.new(seed)
   rhymes = rng.sample(Rhyme.all, turns_in_game)
   Game {
@@ -44,6 +50,10 @@ pub fn Game.is_hinted(self) -> Bool { @turn().can_jump() and @turn().streak() < 
 // The run to show while a hint lasts, as far as the end of the rhyme.
 pub fn Game.hint(self) -> List<Move> {
   claim is_safe_run(@turn().board, result, none_played, 0, 0)
+
+  // It's as long as the counter says, unless the rhyme ends sooner.
+  claim result.size
+    == if @is_hinted() { min(safe_beats(@turn().board), 16 - @turn().streak()) } else { 0 }
 
   if not @is_hinted() { return [] }
   run = longest_safe_run(@turn().board)
@@ -81,6 +91,22 @@ pub fn Game.apply(edit self, step: Step) {
   claim every index: TurnIndex {
     if before.turns[index].is_over() { identical(@turns[index], before.turns[index]) }
   }
+
+  // A hint can be had if one is left, none is showing, and there's a safe jump to show. It costs
+  // one, and no other step changes how many are left.
+  spec takes_hint = step == :hint
+    and before.hints_left > 0
+    and not before.is_hinted()
+    and before.turn().can_jump()
+    and safe_beats(before.turn().board) > 0
+  claim @hints_left == before.hints_left - if takes_hint { 1 } else { 0 }
+
+  // It then shows until the line or the turn ends, and at no other time.
+  claim @is_hinted()
+    == (takes_hint
+      or (before.is_hinted()
+        and not @turn().is_over()
+        and @turn().streak() / 4 == before.turn().streak() / 4))
 
   if not @allows(step) { return }
   match step {

@@ -1,5 +1,5 @@
 import test_tabs { css, open_tab, wait }
-import ../helpers { play_cards, text_of }
+import ../helpers { first_line, open_saved, play_cards, second_line, text_of }
 
 with test_tabs
 
@@ -13,6 +13,36 @@ test "a hint spells out a safe run, follows the play, and goes at the end of the
   expect tab.count(css(".order")) > 0
   play_cards(tab, "12>")
   expect tab.count(css(".order")) == 0
+}
+
+// Dot has 7, 17 and 18, Moe has 10, 19 and 14, and the hand is 8, 9, 10, 16 and 17.
+test "a hint has five moves when the counter says 5" {
+  tab = open_saved(`{"free": {"seed": 2}}`)
+  tab.click("Free play")
+  expect text_of(tab, ".count") == "5 safe beats"
+  tab.click("Hint (3)")
+  expect text_of(tab, ".advice") == "Hint: 8 to Moe, 10 to Moe, 9 to Dot, 16 to Dot, then 17."
+  expect text_of(tab, ".hand button") == "8 1 → | 9 ← 3 | 10 2 → | 16 ← 4 | 17 5"
+}
+
+test "once three hints are spent, neither a new turn nor a reload brings another" {
+  tab = open_saved(`{"free": {"seed": 1}}`)
+  tab.click("Hint (3)")
+  play_cards(tab, first_line)
+  tab.click("Hint (2)")
+  play_cards(tab, second_line)
+  tab.click("Step out with 36")
+  tab.click("Next turn")
+  tab.click("Hint (1)")
+  play_cards(tab, "10>")
+  expect tab.count(css(".order")) > 0
+  play_cards(tab, "19>")
+  tab.click("Next turn")
+  expect tab.is_disabled("Hint (0)")
+  tab.reload()
+  tab.click(css(".hand button:nth-of-type(1)"))
+  tab.press("h")
+  expect tab.is_disabled("Hint (0)") and tab.count(css(".order")) == 0
 }
 
 test "a hint isn't wasted on a hand that has no safe beat" {
