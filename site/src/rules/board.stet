@@ -17,13 +17,21 @@ pub Move is Json
 pub data Board { left: Queue, right: Queue, hand: [Card; hand_size] }
 
 pub fn Board.queue(self, side: Side) -> Queue {
+  claim result == if side == :left { @left } else { @right }
+
   match side {
     :left => @left
     :right => @right
   }
 }
 
-pub fn Board.fits(self, slot: Slot) -> Bool { is_between(@hand[slot], @left.rope(), @right.rope()) }
+pub fn Board.fits(self, slot: Slot) -> Bool {
+  spec left = @left.cards[0]
+  spec right = @right.cards[0]
+  claim result == (left < @hand[slot] < right or right < @hand[slot] < left)
+
+  is_between(@hand[slot], @left.rope(), @right.rope())
+}
 
 // The board after a good jump, in which `drawn` has taken the played card's slot.
 pub fn Board.after(self, move: Move, drawn: Card) -> Board {
@@ -48,6 +56,9 @@ pub fn Board.after(self, move: Move, drawn: Card) -> Board {
 
 // The hand's slots, from its lowest card to its highest.
 pub fn Board.slots_in_order(self) -> List<Slot> {
+  claim result.size == 5 and every slot: Slot { result.has(slot) }
+  claim every place in 1..result.size { @hand[result[place - 1]] <= @hand[result[place]] }
+
   var slots = List<Slot>()
   for slot in 0..hand_size { slots.push(slot) }
   slots.sorted_by(slot => @hand[slot])

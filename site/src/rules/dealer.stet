@@ -5,12 +5,13 @@ import ./board { Board, hand_size }
 import ./card { Card, highest, lowest }
 import ./lookahead { safe_beats }
 import ./queue { Queue, queue_size }
-import ./turn { Turn, line_beats }
+import ./turn { Turn, line_beats, rhyme_beats }
 
 // A player can't step out before the end of the first line, so that line is always possible.
 pub fn deal(edit rng: Rng) -> Turn {
   claim safe_beats(result.board) >= line_beats
   claim result.jumps.is_empty() and result.stage == :skipping
+  claim is_from_two_packs(result)
 
   loop {
     turn = deal_blindly(edit rng)
@@ -18,7 +19,32 @@ pub fn deal(edit rng: Rng) -> Turn {
   }
 }
 
+// The player never gets a 1 or a 20, and neither they nor the turners get three of a number.
+spec fn is_from_two_packs(turn: Turn) -> Bool {
+  own = turn.board.hand[..] + turn.draws()[..]
+  ropes = turn.board.left.cards[..] + turn.board.right.cards[..]
+  (every card in own { 2 <= card <= 19 }) and has_two_at_most(own) and has_two_at_most(ropes)
+}
+
+spec fn has_two_at_most(cards: [Card]) -> Bool {
+  opaque
+
+  every number: Card { cards.count(card => card == number) <= 2 }
+}
+
+proof fn top_has_two_at_most(pack: [Card], top: [Card]) {
+  require has_two_at_most(pack) and top.size <= pack.size and top == pack[..top.size]
+  claim has_two_at_most(top)
+
+  prove every number: Card { top.count(card => card == number) <= 2 } by {
+    count_join(top, pack[top.size..], card => card == number)
+  }
+}
+
 fn deal_blindly(edit rng: Rng) -> Turn {
+  claim is_from_two_packs(result)
+  claim result.jumps.is_empty() and result.stage == :skipping
+
   ropes = shuffled_pack(edit rng, lowest, highest)
 
   // The lowest and highest numbers could never be between two ropes, so the player gets none.
@@ -26,10 +52,19 @@ fn deal_blindly(edit rng: Rng) -> Turn {
 
   left = Queue(top_cards(ropes))
   right = Queue(top_cards(ropes[queue_size..]))
-  Turn(Board { left, right, hand: top_cards(own) }, top_cards(own[hand_size..]))
+  turn = Turn(Board { left, right, hand: top_cards(own) }, top_cards(own[hand_size..]))
+
+  // Each deal is the top of its pack.
+  prove turn.board.hand[..] + turn.draws()[..] == own[..hand_size + rhyme_beats]
+  prove left.cards[..] + right.cards[..] == ropes[..2 * queue_size]
+  proof top_has_two_at_most(own, turn.board.hand[..] + turn.draws()[..])
+  proof top_has_two_at_most(ropes, left.cards[..] + right.cards[..])
+  turn
 }
 
 fn top_cards<count>(pack: [Card]) -> [Card; count] {
+  claim result[..] == pack[..count]
+
   var cards: [Card; count] = [lowest; count]
   for place in 0..count { cards[place] = pack[place] }
   cards
@@ -37,6 +72,12 @@ fn top_cards<count>(pack: [Card]) -> [Card; count] {
 
 // A pack has two of each number.
 fn shuffled_pack(edit rng: Rng, from: Card, to: Card) -> List<Card> {
+  claim every number: Card {
+    result.count(card => card == number) == if from <= number <= to { 2 } else { 0 }
+  }
+
+  claim every card in result { from <= card <= to }
+
   var pack = List<Card>()
   for card in from..=to { pack.extend([card, card]) }
   rng.shuffle(edit pack)

@@ -24,12 +24,23 @@ pub type Game {
   hinted_until: Int = 0,
 }
   claim every index in 0..@current { @turns[index].is_over() }
-  claim @hinted_until % line_beats == 0 and @hinted_until <= @turns[@current].jumps.size + line_beats
+  // Every turn that's still to come is untouched.
+  claim every index in @current + 1..turns_in_game { is_fresh(@turns[index]) }
+  claim @hinted_until % line_beats == 0
+    and @hinted_until <= @turns[@current].jumps.size + line_beats
   claim 0 <= @hints_left <= 3
   // A hint that's been spent never comes back.
   claim every method { @hints_left <= old @hints_left }
 
+spec fn is_fresh(turn: Turn) -> Bool { turn.jumps.is_empty() and turn.stage == :skipping }
+
 pub fn Game.new(seed: Int) -> Game {
+  claim result.current == 0
+  claim every turn in result.turns { is_fresh(turn) and safe_beats(turn.board) >= 4 }
+  claim every later: TurnIndex {
+    every earlier in 0..later { result.rhymes[earlier] != result.rhymes[later] }
+  }
+
   claim result.hints_left == 3 and not result.is_hinted()
 
   var rng = random.new(seed)
@@ -42,8 +53,18 @@ pub fn Game.new(seed: Int) -> Game {
 
 pub fn Game.turn(self) -> Turn { @turns[@current] }
 pub fn Game.rhyme(self) -> Rhyme { @rhymes[@current] }
-pub fn Game.is_over(self) -> Bool { @current == turns_in_game - 1 and @turn().is_over() }
-pub fn Game.total(self) -> Int { @turns[0].score() + @turns[1].score() + @turns[2].score() }
+
+pub fn Game.is_over(self) -> Bool {
+  claim result == every turn in @turns { turn.stage != :skipping }
+
+  @current == turns_in_game - 1 and @turn().is_over()
+}
+
+pub fn Game.total(self) -> Int {
+  claim result == @turns.sum(turn => turn.score())
+
+  @turns[0].score() + @turns[1].score() + @turns[2].score()
+}
 
 pub fn Game.is_hinted(self) -> Bool { @turn().can_jump() and @turn().streak() < @hinted_until }
 
@@ -81,7 +102,10 @@ pub fn Game.apply(edit self, step: Step) {
   // Every jump reaches the turn that's being played.
   claim if step is :jump(move) and before.turn().can_jump() {
     if before.turn().board.fits(move.slot) {
-      @turn().streak() == before.turn().streak() + 1 and not @turn().is_over()
+      @turn().streak() == before.turn().streak() + 1
+        and not @turn().is_over()
+        and @turn().board
+          == before.turn().board.after(move, before.turn().draws()[before.turn().streak()])
     } else {
       @turn().stage is :tripped(_)
     }
@@ -91,6 +115,18 @@ pub fn Game.apply(edit self, step: Step) {
   claim every index: TurnIndex {
     if before.turns[index].is_over() { identical(@turns[index], before.turns[index]) }
   }
+
+  // Only a jump or stepping out changes a turn, and then only the one that's being played.
+  claim every index: TurnIndex {
+    if index != before.current or step is :hint | :next_turn {
+      identical(@turns[index], before.turns[index])
+    }
+  }
+
+  // The next turn comes when it's asked for, if this one is over and wasn't the third.
+  spec moves_on = step == :next_turn and before.turn().is_over() and before.current < 2
+  claim @current == before.current + if moves_on { 1 } else { 0 }
+  claim @rhymes == before.rhymes
 
   // A hint can be had if one is left, none is showing, and there's a safe jump to show. It costs
   // one, and no other step changes how many are left.
@@ -121,6 +157,12 @@ pub fn Game.apply(edit self, step: Step) {
       @hinted_until = @turn().streak() + @turn().beats_to_line_end()
     }
   }
+}
+
+// Nobody is ever stuck in a game that isn't over.
+pub proof fn there_is_always_a_step(game: Game, move: Move) {
+  claim game.is_over()
+    != (game.allows(:jump(move)) or game.allows(:step_out) or game.allows(:next_turn))
 }
 
 pub fn replay(seed: Int, steps: [Step]) -> Game {

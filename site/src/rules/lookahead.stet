@@ -46,6 +46,16 @@ pub fn safe_beats(board: Board) -> Int {
     if is_safe_run(board, run, none_played, 0, 0) { run.size <= result }
   }
 
+  // The page offers the tumble when this is 0, so then no card may fit. It has five pips.
+  claim (result == 0) == every slot: Slot { not board.fits(slot) }
+  claim 0 <= result <= 5
+
+  prove every slot: Slot {
+    if board.fits(slot) {
+      is_safe_run(board, [Move { slot, side: :left }], none_played, 0, 0)
+    }
+  }
+
   longest_safe_run(board).size
 }
 

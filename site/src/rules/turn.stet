@@ -29,17 +29,25 @@ pub type Turn {
 }
   claim @jumps.size <= rhyme_beats
   claim if @stage == :stepped_out { @jumps.size > 0 and @jumps.size % line_beats == 0 }
+  claim if @stage is :tripped(_) { @jumps.size < rhyme_beats }
 
 pub fn Turn.new(board: Board, stock: [Card; rhyme_beats]) -> Turn { Turn { board, stock } }
 
 pub fn Turn.streak(self) -> Streak { @jumps.size }
 pub fn Turn.pot(self) -> Int { pot_after(@streak()) }
 pub fn Turn.is_over(self) -> Bool { @stage != :skipping }
-pub fn Turn.can_jump(self) -> Bool { not @is_over() and @streak() < rhyme_beats }
+
+pub fn Turn.can_jump(self) -> Bool {
+  claim result == (@stage == :skipping and @jumps.size < 16)
+
+  not @is_over() and @streak() < rhyme_beats
+}
 
 // If stepping out were allowed on any beat, nobody would ever trip, since the next gap is always in
 // sight. So a line of the rhyme has to be finished once it's begun.
 pub fn Turn.can_step_out(self) -> Bool {
+  claim result == (@stage == :skipping and @jumps.size is 4 | 8 | 12 | 16)
+
   not @is_over() and @streak() > 0 and @streak() % line_beats == 0
 }
 
@@ -54,10 +62,17 @@ pub fn Turn.score(self) -> Int {
 }
 
 // How many more jumps it takes to reach the next chance to step out.
-pub fn Turn.beats_to_line_end(self) -> Int { line_beats - @streak() % line_beats }
+pub fn Turn.beats_to_line_end(self) -> Int {
+  claim 1 <= result <= 4 and (@jumps.size + result) % 4 == 0
+
+  line_beats - @streak() % line_beats
+}
 
 // How many cards this side's queue has been given.
 pub fn Turn.cards_given(self, side: Side) -> Int { @jumps.count(jump => jump.side == side) }
+
+// The stock, for claims. No code outside this file can read it.
+pub spec fn Turn.draws(self) -> [Card; rhyme_beats] { @stock }
 
 pub fn Turn.jump(edit self, move: Move) {
   spec before = old self
@@ -70,6 +85,7 @@ pub fn Turn.jump(edit self, move: Move) {
     @stage == :skipping
       and @jumps == before.jumps + [Jump { card: played, side: move.side }]
       and @board == before.board.after(move, before.stock[before.jumps.size])
+      and @stock == before.stock
   } else {
     identical(self, Turn { ..before, stage: :tripped(played) })
   }
