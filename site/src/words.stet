@@ -16,8 +16,8 @@ pub fn gap(board: Board) -> Text {
 // Dot's and Moe's ropes, as they'd be if this side were given the card.
 pub fn next_ropes(board: Board, side: Side) -> Text {
   match side {
-    :left => "{board.left.cards[1]} & {board.right.rope()}"
-    :right => "{board.left.rope()} & {board.right.cards[1]}"
+    :left => "{board.left.face_up_cards()[1]} & {board.right.rope()}"
+    :right => "{board.left.rope()} & {board.right.face_up_cards()[1]}"
   }
 }
 

@@ -1,7 +1,7 @@
 // The cards in play, and what one beat does to them.
 import json { Json }
 import ./card { Card, is_between }
-import ./queue { Queue }
+import ./queue { Queue, face_up }
 
 pub const hand_size = 5
 
@@ -16,6 +16,16 @@ pub Move is Json
 
 pub data Board { left: Queue, right: Queue, hand: [Card; hand_size] }
 
+// As much of a board as the player can see.
+pub data Sight { left: [Card; face_up], right: [Card; face_up], hand: [Card; hand_size] }
+
+pub fn Board.sight(self) -> Sight {
+  claim result.left[..] == @left.all_cards()[..3] and result.right[..] == @right.all_cards()[..3]
+  claim result.hand == @hand
+
+  Sight { left: @left.face_up_cards(), right: @right.face_up_cards(), hand: @hand }
+}
+
 pub fn Board.queue(self, side: Side) -> Queue {
   claim result == if side == :left { @left } else { @right }
 
@@ -26,8 +36,8 @@ pub fn Board.queue(self, side: Side) -> Queue {
 }
 
 pub fn Board.fits(self, slot: Slot) -> Bool {
-  spec left = @left.cards[0]
-  spec right = @right.cards[0]
+  spec left = @left.all_cards()[0]
+  spec right = @right.all_cards()[0]
   claim result == (left < @hand[slot] < right or right < @hand[slot] < left)
 
   is_between(@hand[slot], @left.rope(), @right.rope())

@@ -22,7 +22,7 @@ pub fn deal(edit rng: Rng) -> Turn {
 // The player never gets a 1 or a 20, and neither they nor the turners get three of a number.
 spec fn is_from_two_packs(turn: Turn) -> Bool {
   own = turn.board.hand[..] + turn.draws()[..]
-  ropes = turn.board.left.cards[..] + turn.board.right.cards[..]
+  ropes = turn.board.left.all_cards()[..] + turn.board.right.all_cards()[..]
   (every card in own { 2 <= card <= 19 }) and has_two_at_most(own) and has_two_at_most(ropes)
 }
 
@@ -56,9 +56,9 @@ fn deal_blindly(edit rng: Rng) -> Turn {
 
   // Each deal is the top of its pack.
   prove turn.board.hand[..] + turn.draws()[..] == own[..hand_size + rhyme_beats]
-  prove left.cards[..] + right.cards[..] == ropes[..2 * queue_size]
+  prove left.all_cards()[..] + right.all_cards()[..] == ropes[..2 * queue_size]
   proof top_has_two_at_most(own, turn.board.hand[..] + turn.draws()[..])
-  proof top_has_two_at_most(ropes, left.cards[..] + right.cards[..])
+  proof top_has_two_at_most(ropes, left.all_cards()[..] + right.all_cards()[..])
   turn
 }
 

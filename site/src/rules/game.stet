@@ -70,7 +70,7 @@ pub fn Game.is_hinted(self) -> Bool { @turn().can_jump() and @turn().streak() < 
 
 // The run to show while a hint lasts, as far as the end of the rhyme.
 pub fn Game.hint(self) -> List<Move> {
-  claim is_safe_run(@turn().board, result, none_played, 0, 0)
+  claim is_safe_run(@turn().board.sight(), result, none_played, 0, 0)
 
   // It's as long as the counter says, unless the rhyme ends sooner.
   claim result.size
@@ -163,6 +163,19 @@ pub fn Game.apply(edit self, step: Step) {
 pub proof fn there_is_always_a_step(game: Game, move: Move) {
   claim game.is_over()
     != (game.allows(:jump(move)) or game.allows(:step_out) or game.allows(:next_turn))
+}
+
+// Two games that differ only in what's face down, still to be drawn or dealt for another turn get
+// the same counter, the same hint and the same choice of steps. So none of those gives a card away.
+pub proof fn hidden_cards_make_no_difference(one: Game, other: Game, step: Step) {
+  require one.turn().board.sight() == other.turn().board.sight()
+  require one.turn().jumps == other.turn().jumps and one.turn().stage == other.turn().stage
+  require one.current == other.current
+  require one.hints_left == other.hints_left and one.hinted_until == other.hinted_until
+
+  claim safe_beats(one.turn().board) == safe_beats(other.turn().board)
+  claim one.hint() == other.hint()
+  claim one.allows(step) == other.allows(step)
 }
 
 pub fn replay(seed: Int, steps: [Step]) -> Game {

@@ -1,5 +1,5 @@
 // The safe-beats counter: the longest run that the hand can guarantee against the face-up cards.
-import ./board { Board, Move, Side, Slot, hand_size }
+import ./board { Board, Move, Side, Sight, Slot, hand_size }
 import ./card { Card, is_between }
 import ./queue { face_up }
 
@@ -10,16 +10,15 @@ pub const none_played: Played = [false; hand_size]
 
 // A run is safe if each of its cards is in the hand now, is played only once, and lies between two
 // ropes that are face up now. `left` and `right` count the cards that each queue has spent so far.
-pub spec fn is_safe_run(board: Board, run: [Move], played: Played, left: Int, right: Int) -> Bool {
+pub spec fn is_safe_run(seen: Sight, run: [Move], played: Played, left: Int, right: Int) -> Bool {
   move = run.first() else return true
   if not (0 <= left < face_up and 0 <= right < face_up) or played[move.slot] { return false }
 
   played_next = marking(played, move.slot)
-  is_between(board.hand[move.slot], board.left.cards[left], board.right.cards[right])
-    and match move.side {
-      :left => is_safe_run(board, run[1..], played_next, left + 1, right)
-      :right => is_safe_run(board, run[1..], played_next, left, right + 1)
-    }
+  is_between(seen.hand[move.slot], seen.left[left], seen.right[right]) and match move.side {
+    :left => is_safe_run(seen, run[1..], played_next, left + 1, right)
+    :right => is_safe_run(seen, run[1..], played_next, left, right + 1)
+  }
 }
 
 pub spec fn marking(played: Played, slot: Slot) -> Played {
@@ -29,21 +28,21 @@ pub spec fn marking(played: Played, slot: Slot) -> Played {
 }
 
 pub fn longest_safe_run(board: Board) -> List<Move> {
-  claim is_safe_run(board, result, none_played, 0, 0)
+  claim is_safe_run(board.sight(), result, none_played, 0, 0)
   claim every run: List<Move> {
-    if is_safe_run(board, run, none_played, 0, 0) { run.size <= result.size }
+    if is_safe_run(board.sight(), run, none_played, 0, 0) { run.size <= result.size }
   }
 
-  search(board, none_played, 0, 0)
+  search(board.sight(), none_played, 0, 0)
 }
 
 pub fn safe_beats(board: Board) -> Int {
   claim any run: List<Move> {
-    is_safe_run(board, run, none_played, 0, 0) and run.size == result
+    is_safe_run(board.sight(), run, none_played, 0, 0) and run.size == result
   }
 
   claim every run: List<Move> {
-    if is_safe_run(board, run, none_played, 0, 0) { run.size <= result }
+    if is_safe_run(board.sight(), run, none_played, 0, 0) { run.size <= result }
   }
 
   // The page offers the tumble when this is 0, so then no card may fit. It has five pips.
@@ -52,7 +51,7 @@ pub fn safe_beats(board: Board) -> Int {
 
   prove every slot: Slot {
     if board.fits(slot) {
-      is_safe_run(board, [Move { slot, side: :left }], none_played, 0, 0)
+      is_safe_run(board.sight(), [Move { slot, side: :left }], none_played, 0, 0)
     }
   }
 
@@ -62,10 +61,10 @@ pub fn safe_beats(board: Board) -> Int {
 type Spent = Int where 0 <= it <= face_up
 
 // Tries every order of cards and sides, of which there are a few thousand at most.
-fn search(board: Board, played: Played, left: Spent, right: Spent) -> List<Move> {
-  claim is_safe_run(board, result, played, left, right)
+fn search(seen: Sight, played: Played, left: Spent, right: Spent) -> List<Move> {
+  claim is_safe_run(seen, result, played, left, right)
   claim every run: List<Move> {
-    if is_safe_run(board, run, played, left, right) { run.size <= result.size }
+    if is_safe_run(seen, run, played, left, right) { run.size <= result.size }
   }
 
   var best = List<Move>()
@@ -73,22 +72,20 @@ fn search(board: Board, played: Played, left: Spent, right: Spent) -> List<Move>
 
   for slot in 0..hand_size {
     // `best` is a safe run, and none that starts with an earlier slot is longer.
-    invariant is_safe_run(board, best, played, left, right)
+    invariant is_safe_run(seen, best, played, left, right)
     invariant every run: List<Move> {
-      if run.size > 0 and run[0].slot < slot and is_safe_run(board, run, played, left, right) {
+      if run.size > 0 and run[0].slot < slot and is_safe_run(seen, run, played, left, right) {
         run.size <= best.size
       }
     }
 
     if played[slot] { continue }
-    if not is_between(board.hand[slot], board.left.cards[left], board.right.cards[right]) {
-      continue
-    }
+    if not is_between(seen.hand[slot], seen.left[left], seen.right[right]) { continue }
 
     var played_next = played
     played_next[slot] = true
-    after_left = search(board, played_next, left + 1, right)
-    after_right = search(board, played_next, left, right + 1)
+    after_left = search(seen, played_next, left + 1, right)
+    after_right = search(seen, played_next, left, right + 1)
     if after_left.size >= best.size { best = [Move { slot, side: :left }] + after_left }
     if after_right.size >= best.size { best = [Move { slot, side: :right }] + after_right }
   }
@@ -105,33 +102,28 @@ pub spec fn survives(board: Board, run: [Move], draws: [Card]) -> Bool {
 
 // Whether `now` has the cards that `seen` showed, less those that have been played or spent. It
 // says nothing about cards that were face down.
-spec fn has_seen_cards(now: Board, seen: Board, played: Played, left: Int, right: Int) -> Bool {
+spec fn has_seen_cards(now: Board, seen: Sight, played: Played, left: Int, right: Int) -> Bool {
   left >= 0
     and right >= 0
     and (every slot: Slot { played[slot] or now.hand[slot] == seen.hand[slot] })
-    and (every place in left..face_up { now.left.cards[place - left] == seen.left.cards[place] })
+    and (every place in left..face_up { now.left.all_cards()[place - left] == seen.left[place] })
     and (every place in right..face_up {
-      now.right.cards[place - right] == seen.right.cards[place]
+      now.right.all_cards()[place - right] == seen.right[place]
     })
 }
 
 // The counter never promises too much. Its run succeeds whatever the face-down cards turn out to
 // be, and whatever is drawn.
-pub proof fn safe_run_never_trips(seen: Board, real: Board, run: [Move], draws: [Card]) {
+pub proof fn safe_run_never_trips(seen: Sight, real: Board, run: [Move], draws: [Card]) {
   require is_safe_run(seen, run, none_played, 0, 0) and draws.size >= run.size
-  require real.hand == seen.hand
-  require every place in 0..face_up {
-    real.left.cards[place] == seen.left.cards[place]
-      and real.right.cards[place] == seen.right.cards[place]
-  }
-
+  require real.sight() == seen
   claim survives(real, run, draws)
 
   rest_never_trips(seen, real, run, draws, none_played, 0, 0)
 }
 
 proof fn rest_never_trips(
-  seen: Board,
+  seen: Sight,
   now: Board,
   run: [Move],
   draws: [Card],

@@ -48,9 +48,12 @@ fn model(left: [Int], right: [Int], hand: [Int]) -> Int {
 
 fn numbers(cards: [Card]) -> List<Int> { cards.map(card => Int(card)) }
 
-test "the counter agrees with a model that can't see the hidden cards" (board: Board) {
-  expect safe_beats(board)
-    == model(numbers(board.left.cards[..3]), numbers(board.right.cards[..3]), numbers(board.hand))
+test "the counter agrees with a model that can't see the hidden cards" (
+  left: [Card; 5],
+  right: [Card; 5],
+  hand: [Card; 5],
+) {
+  expect count(left, right, hand) == model(numbers(left[..3]), numbers(right[..3]), numbers(hand))
 }
 
 test "the run holds up when the hidden cards are swapped" (
@@ -58,7 +61,7 @@ test "the run holds up when the hidden cards are swapped" (
   hidden: [Card; 4],
   draws: [Card; 5],
 ) {
-  (left, right) = (seen.left.cards, seen.right.cards)
+  (left, right) = (seen.left.face_up_cards(), seen.right.face_up_cards())
   var real = Board {
     left: Queue([left[0], left[1], left[2], hidden[0], hidden[1]]),
     right: Queue([right[0], right[1], right[2], hidden[2], hidden[3]]),

@@ -4,9 +4,19 @@ import ./card { Card }
 pub const queue_size = 5
 pub const face_up = 3
 
-pub type Queue { pub readonly cards: [Card; queue_size] }
+// The cards are private, so that no other file can show one that's face down, or go by it.
+pub type Queue { cards: [Card; queue_size] }
 
 pub fn Queue.new(cards: [Card; queue_size]) -> Queue { Queue { cards } }
+
+// Every card from front to back, which only a claim can ask for.
+pub spec fn Queue.all_cards(self) -> [Card; queue_size] { @cards }
+
+pub fn Queue.face_up_cards(self) -> [Card; face_up] {
+  claim result[..] == @cards[..3]
+
+  [@cards[0], @cards[1], @cards[2]]
+}
 
 pub fn Queue.rope(self) -> Card { @cards[0] }
 

@@ -77,8 +77,8 @@ pub spec fn Turn.draws(self) -> [Card; rhyme_beats] { @stock }
 pub fn Turn.jump(edit self, move: Move) {
   spec before = old self
   spec played = before.board.hand[move.slot]
-  spec left = before.board.left.cards[0]
-  spec right = before.board.right.cards[0]
+  spec left = before.board.left.all_cards()[0]
+  spec right = before.board.right.all_cards()[0]
   claim if before.stage != :skipping or before.jumps.size == rhyme_beats {
     identical(self, before)
   } else if left < played < right or right < played < left {

@@ -21,10 +21,11 @@ pub view Queues() {
 
 view QueueCards(side: Side) {
   live given = play.turn.cards_given(side)
+  live shown = play.turn.board.queue(side).face_up_cards()
 
   <ol class="queue {side.name}" aria-label="{words.turner_name(side)}'s queue">
     // A card keeps its key as it moves up, so it slides to its new place.
-    for place, card in play.turn.board.queue(side).cards key @given + place {
+    for place in 0..queue_size key @given + place {
       is_leftover = @given + place >= queue_size
       <li
         class="queued place-{place}"
@@ -32,7 +33,7 @@ view QueueCards(side: Side) {
         class.leftover={is_leftover}
       >
         if place < face_up {
-          <b>"{card}"</b>
+          <b>"{@shown[place]}"</b>
         } else {
           <span class="sr-only">"Face down"</span>
         }
