@@ -12,11 +12,17 @@ pub const second_line = "15> 3> 3> <13"
 
 // Opens the page with this JSON as its saved progress. The sound is off, since a test that makes
 // none can stay in the simulated browser, which is much quicker.
-pub fn open_saved(progress: Str) -> BrowserTab {
-  tab = open_blank_tab()
+pub fn open_saved(progress: Str, browser: Str = "tab") -> BrowserTab {
+  tab = open_blank_tab(browser: browser)
   tab.store(:local, "sound", "false")
   tab.store(:local, "progress", progress)
   tab.visit("/")
+  tab
+}
+
+pub fn open_free_game(seed: Int, browser: Str = "tab") -> BrowserTab {
+  tab = open_saved("\{\"free\": \{\"seed\": {seed}}}", browser: browser)
+  tab.click("Free play")
   tab
 }
 

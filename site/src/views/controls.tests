@@ -1,5 +1,5 @@
 import test_tabs { css, open_tab, wait }
-import ../helpers { first_line, open_saved, play_cards, second_line, text_of }
+import ../helpers { first_line, open_free_game, open_saved, play_cards, second_line, text_of }
 
 with test_tabs
 
@@ -17,8 +17,7 @@ test "a hint spells out a safe run, follows the play, and goes at the end of the
 
 // Dot has 7, 17 and 18, Moe has 10, 19 and 14, and the hand is 8, 9, 10, 16 and 17.
 test "a hint has five moves when the counter says 5" {
-  tab = open_saved(`{"free": {"seed": 2}}`)
-  tab.click("Free play")
+  tab = open_free_game(2)
   expect text_of(tab, ".count") == "5 safe beats"
   tab.click("Hint (3)")
   expect text_of(tab, ".advice") == "Hint: 8 to Moe, 10 to Moe, 9 to Dot, 16 to Dot, then 17."
