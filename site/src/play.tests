@@ -1,12 +1,26 @@
-import test_tabs { css, open_tab, wait }
+import test_tabs { BrowserTab, css, open_blank_tab, open_tab, wait }
 import ./helpers {
-  first_line, hand, open_saved, pick, play_cards, play_whole_game, second_line, text_of,
-  trip_three_times,
+  first_line, hand, open_free_game, open_saved, pick, play_cards, play_whole_game, second_line,
+  text_of, trip_three_times,
 }
 
 with test_tabs
 
 const opening_hand: List<Text> = ["2", "4", "12", "13", "17"]
+const next_days_hand: List<Text> = ["3", "7", "7", "8", "12"]
+
+fn open_in_zone(zone: Str) -> BrowserTab {
+  tab = open_blank_tab()
+  tab.set_time_zone(zone)
+  tab.visit("/")
+  tab
+}
+
+fn come_back_after(tab: BrowserTab, time: Duration) {
+  tab.hide()
+  wait(time)
+  tab.show()
+}
 
 test "a reload keeps the game, and doesn't undo a trip" {
   tab = open_tab("/")
@@ -109,8 +123,71 @@ test "an open tab gets the new day's game, but not in the middle of the old one"
   for tab in [idle, busy] { tab.hide() }
   wait(24h)
   for tab in [idle, busy] { tab.show() }
-  expect hand(idle) != opening_hand
+  expect hand(idle) == next_days_hand
   expect hand(busy) == ["2", "5", "12", "13", "17"]
+}
+
+// The clock starts at 22:00 on 28 February in Samoa, and it's 1 March in UTC throughout.
+test "west of Greenwich, the day's game waits for the player's own midnight" {
+  tab = open_in_zone("Pacific/Pago_Pago")
+  expect hand(tab) == ["2", "7", "8", "16", "18"]
+  come_back_after(tab, 110m)
+  expect hand(tab) == ["2", "7", "8", "16", "18"]
+  come_back_after(tab, 20m)
+  expect hand(tab) == opening_hand
+}
+
+// The clock starts at 23:00 on 1 March on Kiritimati.
+test "east of Greenwich, the next day's game comes while it's still the day before in UTC" {
+  tab = open_in_zone("Pacific/Kiritimati")
+  expect hand(tab) == opening_hand
+  come_back_after(tab, 70m)
+  expect hand(tab) == next_days_hand
+  tab.reload()
+  expect hand(tab) == next_days_hand
+}
+
+test "the old day's game can be finished after midnight, and is shared under its own date" {
+  tab = open_saved(`{"free": {"seed": 1}}`)
+  play_cards(tab, "4>")
+  come_back_after(tab, 24h)
+  tab.click("Free play")
+  tab.click("Today's game")
+  expect hand(tab) == ["2", "5", "12", "13", "17"]
+  trip_three_times(tab)
+  tab.click("Copy result")
+  expect (tab.copied() else "").starts_with("Between Two Ropes, 2027-03-01\n")
+  come_back_after(tab, 1s)
+  expect hand(tab) == next_days_hand
+}
+
+test "a reload brings the new day's game, even in the middle of the old one" {
+  tab = open_saved(`{"free": {"seed": 1}}`)
+  play_cards(tab, "4>")
+  wait(24h)
+  tab.reload()
+  expect hand(tab) == next_days_hand
+}
+
+test "a tab that was left on free play overnight has the new day's game" {
+  tab = open_free_game(1)
+  come_back_after(tab, 24h)
+  tab.click("Today's game")
+  expect hand(tab) == next_days_hand
+}
+
+// A tab that's frozen doesn't hear what another one saves.
+test "a tab that's behind can't undo a trip, or lose what another has earned" {
+  tab = open_saved(`{"free": {"seed": 1}}`)
+  elsewhere = """
+    \{"free": \{"seed": 1}, "best": 50, "learned": [["goat", 2]],
+     "dailies": [\{"seed": 20878, "steps": [\{"jump": \{"slot": 1, "side": "left"}}]}]}
+    """
+  tab.store(:local, "progress", elsewhere, is_heard: false)
+  play_cards(tab, "4>")
+  expect tab.is_visible("Tripped!") and text_of(tab, ".total dd") == "0 best 50"
+  tab.click("Rhyme book")
+  expect tab.count(css(".book .line")) == 2
 }
 
 test "the game can be played when what's saved is nonsense, or nothing can be saved" {
