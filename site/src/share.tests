@@ -1,5 +1,40 @@
 import test_tabs { open_tab }
-import ./helpers { play_whole_game }
+import ./helpers { first_line, open_free_game, play_cards, play_whole_game, second_line }
+import ./rules/board { Board, Move }
+import ./rules/queue { Queue }
+
+// The first slot's card always fits, and the last slot's never does.
+fn after_jumps(count: Int) -> Turn {
+  var turn = Turn(Board { left: Queue([1; 5]), right: Queue([20; 5]), hand: [19, 2, 2, 2, 20] }, [
+    18, 17, 16, 15, 14, 13, 12, 11, 10, 9, 8, 7, 6, 5, 4, 3,
+  ])
+  for _ in 0..count { turn.jump(Move { slot: 0, side: :right }) }
+  turn
+}
+
+// This test and the next have every way in which a turn can end.
+test "a turn that scored has a green square for each line" {
+  rows = [4, 8, 12, 16].map(jumps => {
+    var turn = after_jumps(jumps)
+    turn.step_out()
+    row(turn)
+  })
+
+  expect rows == ["🟩⬜⬜⬜ 10", "🟩🟩⬜⬜ 36", "🟩🟩🟩⬜ 78", "🟩🟩🟩🟩 136"]
+}
+
+test "a turn that tripped has no green square, however many lines it finished" {
+  for jumps in 0..16 {
+    var turn = after_jumps(jumps)
+    turn.jump(Move { slot: 4, side: :left })
+    expect row(turn) == match jumps {
+      0..=3 => "💥⬜⬜⬜ 0"
+      4..=7 => "🟨💥⬜⬜ 0"
+      8..=11 => "🟨🟨💥⬜ 0"
+      else => "🟨🟨🟨💥 0"
+    }
+  }
+}
 
 test "the copied result has the date, each turn and the total" with test_tabs {
   tab = open_tab("/")
@@ -13,4 +48,23 @@ test "the copied result has the date, each turn and the total" with test_tabs {
     Total: 46
     """
   expect tab.is_visible("Copied. Paste it to a friend!")
+}
+
+// This seed deals the same cards as the day's game.
+test "a free game is copied without a date, and its lost lines are yellow" with test_tabs {
+  tab = open_free_game(20878)
+  play_cards(tab, "{first_line} {second_line} 19>")
+  tab.click("Next turn")
+  play_cards(tab, "10> 19>")
+  tab.click("Next turn")
+  play_cards(tab, "<13 <8 3> 2>")
+  tab.click("Step out with 10")
+  tab.click("Copy result")
+  expect tab.copied() == """
+    Between Two Ropes, free play
+    🟨🟨💥⬜ 0
+    💥⬜⬜⬜ 0
+    🟩⬜⬜⬜ 10
+    Total: 10
+    """
 }
