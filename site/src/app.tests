@@ -1,5 +1,9 @@
-import test_tabs { css, open_tab, wait }
-import ./helpers { first_line, hand, pick, play_cards, second_line, text_of }
+import random { Rng }
+import test_tabs { BrowserTab, css, open_tab, wait }
+import ./helpers { first_line, hand, open_free_game, pick, play_cards, second_line, text_of }
+import ./rules/board { Move, Side }
+import ./rules/game { Game, Step }
+import ./rules/lookahead { longest_safe_run, safe_beats }
 
 with test_tabs
 
@@ -102,4 +106,82 @@ test "clicking about at random never breaks the page" {
   set_time_limit(120s)
   tab = open_tab("/")
   tab.run_random_steps(120)
+}
+
+// The rules are proved, but no claim covers the way from them to the screen and back. A game
+// takes seconds, so these are a few of the seeds that free play can deal, from least to greatest.
+test "the page keeps in step with the rules through a whole game" {
+  set_time_limit(120s)
+  seed = each(0, 427, 65_536, 1_234_567_890, 1_999_999_999)
+  tab = open_free_game(seed)
+  var game = Game(seed), rng = random.new(seed)
+  expect_shown(tab, game)
+  while not game.is_over() {
+    step = likely_step(game, edit rng)
+    take_on_page(tab, game, step)
+    game.apply(step)
+    expect_shown(tab, game)
+  }
+
+  expect text_of(tab, ".result h2") == "Final score: {game.total()}"
+}
+
+// Mostly follows the safe run, since a player who picked at random would trip at once.
+fn likely_step(game: Game, edit rng: Rng) -> Step {
+  if game.allows(:next_turn) { return :next_turn }
+  if game.allows(:step_out) and (not game.turn().can_jump() or rng.chance(0.4)) { return :step_out }
+  if game.allows(:hint) and rng.chance(0.2) { return :hint }
+  if longest_safe_run(game.turn().board).first() is some(move) and rng.chance(0.95) {
+    return :jump(move)
+  }
+
+  :jump(Move { slot: rng.below(5), side: Side.all[rng.below(2)] })
+}
+
+fn take_on_page(tab: BrowserTab, game: Game, step: Step) {
+  match step {
+    :jump(move) => {
+      tab.click(css("#card-{move.slot}"))
+      tab.click(css(".give.{move.side.name}"))
+    }
+    :step_out => tab.click("Step out with {game.turn().pot()}")
+    :next_turn => tab.click("Next turn")
+    :hint => tab.click("Hint ({game.hints_left})")
+  }
+}
+
+fn listed(cards: [Int]) -> Text { cards.map(card => "{card}").join(" | ") }
+
+fn expect_shown(tab: BrowserTab, game: Game) {
+  turn = game.turn()
+  seen = turn.board.sight()
+  (left, right) = (seen.left[0], seen.right[0])
+  expect text_of(tab, ".queue.left b") == listed(seen.left)
+  expect text_of(tab, ".queue.right b") == listed(seen.right)
+  expect tab.name_of(css(".scene")) == "Dot's rope is at {left}, and Moe's is at {right}"
+  for side in Side.all {
+    given = turn.jumps.count(jump => jump.side == side)
+    expect tab.count(css(".queue.{side.name} .leftover")) == min(given, 5)
+  }
+
+  expect text_of(tab, ".total b") == "{game.total()}"
+  expect text_of(tab, ".sheet h2") == game.rhyme().title
+  expect tab.count(css(".said:not(.oops)")) == turn.streak()
+  expect tab.is_visible(css(".result")) == turn.is_over()
+  if not turn.can_jump() { return }
+
+  cards = seen.hand.sorted()
+  expect text_of(tab, ".hand b") == listed(cards)
+  expect text_of(tab, ".hand .fits b")
+    == listed(cards.filter(card => (card - left) * (card - right) < 0))
+  expect text_of(tab, ".give small")
+    == "next ropes: {seen.left[1]} & {right} | next ropes: {left} & {seen.right[1]}"
+  expect text_of(tab, ".count b") == "{safe_beats(turn.board)}"
+  expect tab.count(css(".pips .safe")) == safe_beats(turn.board)
+  expect text_of(tab, ".pot") == "{turn.pot()}"
+  expect tab.is_enabled("Hint ({game.hints_left})") == game.allows(:hint)
+  expect tab.count(css(".order")) == game.hint().size
+  for order, move in game.hint() {
+    expect text_of(tab, "#card-{move.slot} .order").contains("{order + 1}")
+  }
 }
