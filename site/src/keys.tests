@@ -1,5 +1,5 @@
 import test_tabs { BrowserTab, css, open_tab }
-import ./helpers { hand, text_of }
+import ./helpers { hand, open_free_game, text_of }
 
 with test_tabs
 
@@ -33,4 +33,36 @@ test "keys don't play the game while the rules are open" {
   tab.click("How to play")
   press_all(tab, "2 right escape")
   expect tab.count(css("dialog")) == 0 and hand(tab) == ["2", "4", "12", "13", "17"]
+}
+
+// This hand is 8, 9, 10, 16 and 17, Dot has 7, 17, 18 and 4, and Moe has 10, 19 and 14.
+test "each number picks the card in that position, and the left arrow gives it to Dot" {
+  tab = open_free_game(2)
+  for position, card in ["8", "9", "10", "16", "17"] {
+    tab.press("{position + 1}")
+    expect text_of(tab, ".hand [aria-pressed=true]") == card
+  }
+
+  press_all(tab, "2 left")
+  expect text_of(tab, ".queue b") == "17 | 18 | 4 | 10 | 19 | 14"
+}
+
+test "a key that's held down acts once" {
+  tab = open_free_game(2)
+  tab.key_down("2")
+  tab.key_repeat("2")
+  tab.key_up("2")
+  expect text_of(tab, ".hand [aria-pressed=true]") == "9"
+}
+
+test "keys don't play the game while the book is open, or a question is waiting" {
+  tab = open_free_game(2)
+  press_all(tab, "2 left")
+  held = hand(tab)
+  for button in ["Rhyme book", "New game"] {
+    tab.click(button)
+    expect tab.count(css("dialog")) == 1
+    press_all(tab, "h 1 right escape")
+    expect hand(tab) == held and tab.is_visible("Hint (3)")
+  }
 }

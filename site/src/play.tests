@@ -57,6 +57,22 @@ test "a free game that's under way is only given up after a yes" {
   expect hand(tab) != held and tab.is_visible("Step out in 4 beats")
 }
 
+test "after the day's game, a free game that was left half played is picked up again" {
+  tab = open_free_game(2)
+  play_cards(tab, "8>")
+  held = hand(tab)
+  tab.click("Today's game")
+  trip_three_times(tab)
+  tab.click("Keep skipping")
+  expect hand(tab) == held and tab.is_visible("Step out in 3 beats")
+}
+
+test "a new visit starts with the day's game, whatever another tab is playing" {
+  free = open_free_game(2)
+  expect hand(open_tab("/")) == opening_hand
+  expect hand(free) == ["8", "9", "10", "16", "17"]
+}
+
 test "the best score outlasts a worse game, and the day's game can't be played twice" {
   tab = open_tab("/")
   play_whole_game(tab)

@@ -51,12 +51,13 @@ test "a hint isn't wasted on a hand that has no safe beat" {
   expect tab.is_disabled("Hint (3)")
 }
 
-test "a hint stops at the end of the rhyme" {
+test "a hint stops at the end of the rhyme, though the counter doesn't" {
   tab = open_tab("/")
   wait(24h)
   tab.reload()
   play_cards(tab, "<7 <3 <7 8> 10> 8> 17> 12> 9> 11> <10 5> <16 <12 <4")
   tab.click("Hint (3)")
+  expect text_of(tab, ".count") == "2 safe beats"
   expect text_of(tab, ".order") == "1"
   expect text_of(tab, ".advice").ends_with("That's as far as the safe run goes.")
 }
