@@ -82,6 +82,12 @@ pub fn Game.hint(self) -> List<Move> {
 }
 
 pub fn Game.allows(self, step: Step) -> Bool {
+  // Saving trusts this answer, and would put a tripped turn's lines in the book if it were wrong.
+  spec playing = @turns[@current]
+  claim if step == :step_out { result == playing.can_step_out() }
+  claim if step is :jump(_) { result == playing.can_jump() }
+  claim if step == :next_turn { result == (playing.stage != :skipping and @current < 2) }
+
   match step {
     :jump(_) => @turn().can_jump()
     :step_out => @turn().can_step_out()
