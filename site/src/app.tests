@@ -54,6 +54,8 @@ test "stepping out at the end of a line scores the pot, and the next turn has ne
   expect text_of(tab, ".advice")
     == "Line done! Step out with 10, or pick a card and go 4 more beats for 36."
   play_cards(tab, second_line)
+  expect text_of(tab, ".advice")
+    == "Line done! Step out with 36, or pick a card and go 4 more beats for 78."
   tab.click("Step out with 36")
   expect tab.is_visible("You scored 36!")
   tab.click("Next turn")
@@ -166,9 +168,23 @@ fn expect_shown(tab: BrowserTab, game: Game) {
 
   expect text_of(tab, ".total b") == "{game.total()}"
   expect text_of(tab, ".sheet h2") == game.rhyme().title
-  expect tab.count(css(".said:not(.oops)")) == turn.streak()
+  jumped = game.rhyme().lines().flat_map(line => line)[..turn.streak()]
+  expect tab.texts(css(".said:not(.oops)")) == jumped
+  expect tab.is_visible(css(".sheet .lost")) == (turn.stage is :tripped(_))
   expect tab.is_visible(css(".result")) == turn.is_over()
   if not turn.can_jump() { return }
+
+  expect text_of(tab, ".scorecard .current dt") == "Turn {game.current + 1}"
+  expect text_of(tab, ".chant") == (jumped.last() else "In you come!")
+  expect text_of(tab, ".exit").starts_with(
+    if turn.can_step_out() {
+      "Step out with"
+    } else if safe_beats(turn.board) == 0 {
+      "Take the tumble"
+    } else {
+      "Step out in {4 - turn.streak() % 4} beat"
+    }
+  )
 
   cards = seen.hand.sorted()
   expect text_of(tab, ".hand b") == listed(cards)

@@ -135,11 +135,12 @@ test "two tabs take turns at one game, and neither plays a card that has changed
 test "an open tab gets the new day's game, but not in the middle of the old one" {
   idle = open_tab("/", browser: "phone")
   busy = open_tab("/")
+  pick(idle, "4")
   play_cards(busy, "4>")
   for tab in [idle, busy] { tab.hide() }
   wait(24h)
   for tab in [idle, busy] { tab.show() }
-  expect hand(idle) == next_days_hand
+  expect hand(idle) == next_days_hand and idle.is_disabled(css(".give.left"))
   expect hand(busy) == ["2", "5", "12", "13", "17"]
 }
 
@@ -204,6 +205,14 @@ test "a tab that's behind can't undo a trip, or lose what another has earned" {
   expect tab.is_visible("Tripped!") and text_of(tab, ".total dd") == "0 best 50"
   tab.click("Rhyme book")
   expect tab.count(css(".book .line")) == 2
+}
+
+test "a tab that's behind can deal a free game without losing a newer best score" {
+  tab = open_free_game(2)
+  tab.store(:local, "progress", `{"free": {"seed": 2}, "best": 50}`, is_heard: false)
+  tab.click("New game")
+  tab.reload()
+  expect text_of(tab, ".total dd") == "0 best 50"
 }
 
 test "the game can be played when what's saved is nonsense, or nothing can be saved" {
