@@ -36,37 +36,66 @@ that its owner is likeliest to want a say in.
   count on a face-down leftover that you might remember, or stop at the end of the rhyme.
 - A game has three hints. Each shows a longest safe run, until the end of that line.
 - The daily game follows your own calendar, and can be played once. A tab that's left open overnight
-  lets you finish the old day's game, but a reload brings the new one.
+  lets you finish the old day's game, but a reload brings the new one. The last seven days that you
+  played are remembered, in case your clock goes back.
 
 ## What's proved
 
-These hold for all cards and moves. The claims are in site/src/rules/.
+These hold for all cards and moves. The claims are in site/src/rules/, and they stop there: none is
+about what the page draws, which rule a button calls, or what reaches the browser's storage.
 
 - A jump succeeds exactly when the card is strictly between the two ropes, whichever is higher. Any
   other card trips you (card.stet, turn.stet).
 - Each queue keeps its order. After a jump, the chosen one has moved up by one place and ends with
-  your card, and the other is as it was (queue.stet, board.stet).
+  your card, and the other is as it was (queue.stet, board.stet, game.stet).
 - The safe-beats counter is the length of a run that your hand can make against the face-up cards,
   and there's no longer one. Every jump of that run succeeds, whatever is face down and whatever you
-  draw. A hint's run is safe in the same way (lookahead.stet, game.stet).
+  draw. It's 5 at most, and it's 0 exactly when no card fits (lookahead.stet).
+- A hint's run is safe in the same way, and is as long as the counter says unless the rhyme ends
+  sooner. A game starts with three hints, each one that's shown uses one up, and none comes back.
+  A hint lasts until its line or its turn ends (game.stet).
+- The counter, the hint and the steps that you may take are the same whatever is face down, still
+  to be drawn or dealt for another turn (game.stet).
 - A longer streak has a larger pot. A turn scores its pot if you step out, and otherwise nothing.
   You can step out after 4, 8, 12 or 16 jumps, unless you've tripped (turn.stet).
-- Only stepping out changes a game's total, and a turn that's over stays as it ended (game.stet).
-- No move lowers your best score or takes a line out of your rhyme book (progress.stet). That they
-  go up when they should is only tested.
+- A game is three turns, in order, with three different rhymes, and you're never left without a
+  step until it's over. Only stepping out changes its total, and a turn that's over stays as it
+  ended (game.stet).
+- You're never dealt a 1 or a 20. In a turn, neither you nor the turners are dealt three of a number
+  (dealer.stet).
+- Your best score rises to a finished game's total if that's higher. Stepping out puts the lines
+  that you jumped in the rhyme book, if it had fewer. No other step changes either, and nor does
+  dealing a free game (progress.stet).
+- A step that the game allows is added to that game's saved steps, unless another tab has moved it
+  on. The other games stay as they were, except that an eighth day pushes out the one that was
+  played longest ago (progress.stet).
 
-Every turn starts with at least four safe beats. That's checked on every deal: the dealer shuffles
-until it's so, and isn't proved to finish.
+The last two take a game to be whatever `replay` makes of its seed and steps, which is only tested.
+
+## What's checked in other ways
+
+- The compiler stops a view from reading a face-down card or the cards to be drawn, which are
+  private, and from playing moves ahead to turn them up (package.stet). A view could still read the
+  opening cards of a later turn, so that's left to the tests.
+- Every turn starts with at least four safe beats. That's checked on every deal: the dealer shuffles
+  until it's so, and isn't proved to finish.
 
 ## What's only tested
 
-- The shuffle, the rhymes, and how long a hint lasts.
-- Saving, which covers a reload, two tabs, midnight, damaged data and storage that's full.
+- That a seed goes on dealing the same cards, and that every rhyme has words for each beat.
+- That the daily game follows your own midnight, east or west of Greenwich, and can be played once.
+- Saving, which covers a reload, two tabs, a tab that's behind, damaged data and storage that's
+  full, and that the page keeps your best score and your book when it deals a free game.
 - What the page shows. Tests read back the queues, the hand, the counter, the heights of the ropes,
-  the rhyme, the scores and the copied result. They play by mouse, keyboard and touch, click about
-  at random, and check that the page fits a phone.
+  the rhyme and the scores, and compare five whole games with the rules after each step. They play
+  by mouse, keyboard and touch, click about at random, and check that the page fits a phone.
+- That the page gives no hidden card away. Two pairs of games that differ only in hidden cards have
+  to have the same text, and the same values for a list of attributes on every element
+  (views/queues.tests).
+- The copied result, for each way that a turn can end.
 
-No test listens to the sound or watches the animations.
+No test listens to the sound, even to hear that its switch silences it, watches the animations, or
+measures how fair the shuffle is.
 
 ## The code
 
