@@ -35,10 +35,6 @@ spec fn has_two_at_most(cards: [Card]) -> Bool {
 proof fn top_has_two_at_most(pack: [Card], top: [Card]) {
   require has_two_at_most(pack) and top.size <= pack.size and top == pack[..top.size]
   claim has_two_at_most(top)
-
-  prove every number: Card { top.count(card => card == number) <= 2 } by {
-    count_join(top, pack[top.size..], card => card == number)
-  }
 }
 
 fn deal_blindly(edit rng: Rng) -> Turn {
@@ -54,10 +50,12 @@ fn deal_blindly(edit rng: Rng) -> Turn {
   right = Queue(top_cards(ropes[queue_size..]))
   turn = Turn(Board { left, right, hand: top_cards(own) }, top_cards(own[hand_size..]))
 
-  // Each deal is the top of its pack.
+  // The player's cards are the top of one pack.
   prove turn.board.hand[..] + turn.draws()[..] == own[..hand_size + rhyme_beats]
-  prove left.all_cards()[..] + right.all_cards()[..] == ropes[..2 * queue_size]
   proof top_has_two_at_most(own, turn.board.hand[..] + turn.draws()[..])
+
+  // The turners' are the top of the other.
+  prove left.all_cards()[..] + right.all_cards()[..] == ropes[..2 * queue_size]
   proof top_has_two_at_most(ropes, left.all_cards()[..] + right.all_cards()[..])
   turn
 }
