@@ -215,6 +215,27 @@ test "a tab that's behind can deal a free game without losing a newer best score
   expect text_of(tab, ".total dd") == "0 best 50"
 }
 
+test "a tab that's behind doesn't deal over a free game that another has begun" {
+  tab = open_free_game(1)
+  trip_three_times(tab)
+  elsewhere = `{"free": {"seed": 20878, "steps": [{"jump": {"slot": 0, "side": "right"}}]}}`
+  tab.store(:local, "progress", elsewhere, is_heard: false)
+  tab.click("Play again")
+  expect hand(tab) == ["2", "5", "12", "13", "17"]
+}
+
+test "a yes gives up only the game that was asked about" {
+  asking = open_free_game(2)
+  play_cards(asking, "8>")
+  asking.click("New game")
+
+  other = open_tab("/")
+  for button in ["Free play", "New game", "Deal again", "Hint (3)"] { other.click(button) }
+  begun = hand(other)
+  asking.click("Deal again")
+  expect hand(asking) == begun and asking.is_visible("Hint (2)")
+}
+
 test "the game can be played when what's saved is nonsense, or nothing can be saved" {
   tab = open_tab("/")
   tab.store(:local, "progress", "\{\"free\": 7")
