@@ -6,7 +6,7 @@ import time
 import ./rules/board { Move, Side, Slot }
 import ./rules/game { Step }
 import ./rules/lookahead
-import ./rules/progress { Choice, Progress }
+import ./rules/progress { Choice, Progress, SavedGame }
 import ./sound
 
 pub type Mode = daily | free
@@ -60,16 +60,16 @@ pub fn switch_to(mode: Mode) {
   catch_up_with_date()
 }
 
-pub fn deal_free_game() {
+pub fn deal_free_game(seen: SavedGame) {
   seed = random_seed()
-  @kept.change(it => it.deal_free_game(seed))
+  @kept.change(it => it.deal_free_game(seen, seed))
   switch_to(:free)
 }
 
 // A free game that's been left half played is picked up where it was.
 pub fn go_on_to_free_play() {
   switch_to(:free)
-  if @game.is_over() { deal_free_game() }
+  if @game.is_over() { deal_free_game(@saved) }
 }
 
 fn take_step(step: Step) {

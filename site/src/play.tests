@@ -236,6 +236,43 @@ test "a yes gives up only the game that was asked about" {
   expect hand(asking) == begun and asking.is_visible("Hint (2)")
 }
 
+type Played = untouched | begun | finished
+
+fn play_until(tab: BrowserTab, played: Played) {
+  match played {
+    :untouched => {}
+    :begun => tab.click("Hint (3)")
+    :finished => trip_three_times(tab)
+  }
+}
+
+// It tabs to the buttons and doesn't name them, so that it tries any that's added later.
+test "no button of a tab that's behind changes the free game that another is playing" {
+  set_time_limit(120s)
+  tab = open_free_game(1)
+  played = each(Played.untouched, Played.begun, Played.finished)
+  play_until(tab, played)
+  if each(false, true) {
+    tab.click("Today's game")
+    play_until(tab, played)
+  }
+
+  here = tab.stored(:local, "progress")
+  elsewhere = `{"seed":2,"steps":["hint"]}`
+  for position in 0..tab.count(css("button:enabled")) {
+    tab.store(:local, "progress", here)
+    tab.store(:local, "sound", "false")
+    tab.reload()
+    tab.focus(css("[role=tab][aria-selected=true]"))
+    for _ in 0..position { tab.press("tab") }
+
+    tab.store(:local, "progress", "\{\"free\":{elsewhere}}", is_heard: false)
+    tab.press("enter")
+    if tab.is_visible("Deal again") { tab.click("Deal again") }
+    expect (tab.stored(:local, "progress") else "").contains(elsewhere)
+  }
+}
+
 test "the game can be played when what's saved is nonsense, or nothing can be saved" {
   tab = open_tab("/")
   tab.store(:local, "progress", "\{\"free\": 7")

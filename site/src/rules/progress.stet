@@ -48,8 +48,14 @@ pub fn Progress.saved(self, choice: Choice) -> SavedGame {
 
 pub fn Progress.lines_learned(self, rhyme: Rhyme) -> Int { @learned.get(rhyme) else 0 }
 
-pub fn Progress.deal_free_game(edit self, seed: Int) {
-  claim identical(self, Progress { ..old self, free: SavedGame { seed, steps: [] } })
+// `seen` is the free game that the player chose to leave. If another tab has played on or dealt
+// since, that game stays.
+pub fn Progress.deal_free_game(edit self, seen: SavedGame, seed: Int) {
+  claim if old @free == seen {
+    identical(self, Progress { ..old self, free: SavedGame { seed, steps: [] } })
+  } else {
+    identical(self, old self)
+  }
 
   @free = SavedGame { seed }
 }

@@ -10,6 +10,7 @@ import ./rhyme_book { RhymeBook }
 action ask_for_new_game() {
   skip if running
 
+  asked_about = play.saved
   if play.is_under_way {
     is_sure = await dialog.confirm(
       "Give up this game?",
@@ -20,7 +21,7 @@ action ask_for_new_game() {
     if not is_sure { return }
   }
 
-  play.deal_free_game()
+  play.deal_free_game(asked_about)
 }
 
 pub view TopBar() {
