@@ -69,8 +69,10 @@ about what the page draws, which rule a button calls, or what reaches the browse
 - A step that the game allows is added to that game's saved steps, unless another tab has moved it
   on. The other games stay as they were, except that an eighth day pushes out the one that was
   played longest ago (progress.stet).
+- A new free game replaces only the one that the tab was showing. If another tab has played on or
+  dealt since, nothing changes (progress.stet).
 
-The last two take a game to be whatever `replay` makes of its seed and steps, which is only tested.
+The claims about saving take a game to be whatever `replay` makes of its seed and steps, which is only tested.
 
 ## What's checked in other ways
 

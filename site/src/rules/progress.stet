@@ -57,7 +57,7 @@ pub fn Progress.deal_free_game(edit self, seen: SavedGame, seed: Int) {
     identical(self, old self)
   }
 
-  @free = SavedGame { seed }
+  if @free == seen { @free = SavedGame { seed } }
 }
 
 // `seen` is the game that the player was looking at. If another tab has moved it on since, the step
