@@ -178,12 +178,13 @@ test "the old day's game can be finished after midnight, and is shared under its
   expect hand(tab) == next_days_hand
 }
 
-test "a reload brings the new day's game, even in the middle of the old one" {
+test "a reload after midnight keeps a half-played game, and a new visit gets the new day's" {
   tab = open_saved(`{"free": {"seed": 1}}`)
   play_cards(tab, "4>")
   wait(24h)
   tab.reload()
-  expect hand(tab) == next_days_hand
+  expect hand(tab) == ["2", "5", "12", "13", "17"]
+  expect hand(open_tab("/")) == next_days_hand
 }
 
 test "a tab that was left on free play overnight has the new day's game" {
