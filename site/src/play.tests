@@ -22,6 +22,16 @@ fn come_back_after(tab: BrowserTab, time: Duration) {
   tab.show()
 }
 
+type Played = untouched | begun | finished
+
+fn play_until(tab: BrowserTab, played: Played) {
+  match played {
+    :untouched => {}
+    :begun => tab.click("Hint (3)")
+    :finished => trip_three_times(tab)
+  }
+}
+
 test "a reload keeps the game, and doesn't undo a trip" {
   tab = open_tab("/")
   play_cards(tab, first_line)
@@ -194,6 +204,37 @@ test "a tab that was left on free play overnight has the new day's game" {
   expect hand(tab) == next_days_hand
 }
 
+type WayBack = show_the_tab | reload | from_free_play | reload_in_free_play
+
+fn go_back(tab: BrowserTab, way: WayBack) {
+  match way {
+    :show_the_tab => come_back_after(tab, 1s)
+    :reload => tab.reload()
+    :from_free_play | :reload_in_free_play => {
+      tab.click("Free play")
+      if way == :reload_in_free_play { tab.reload() }
+      tab.click("Today's game")
+    }
+  }
+}
+
+test "every way back leads to the new day's game, but only once the old one isn't half played" {
+  set_time_limit(120s)
+  tab = open_saved(`{"free": {"seed": 1}}`)
+  played = each(Played.all)
+  way = each(WayBack.all)
+  play_until(tab, played)
+  wait(24h)
+  go_back(tab, way)
+  if played == :begun {
+    expect hand(tab) == opening_hand and tab.is_visible("Hint (2)")
+    trip_three_times(tab)
+    go_back(tab, way)
+  }
+
+  expect hand(tab) == next_days_hand and tab.is_visible("Hint (3)")
+}
+
 // A tab that's frozen doesn't hear what another one saves.
 test "a tab that's behind can't undo a trip, or lose what another has earned" {
   tab = open_saved(`{"free": {"seed": 1}}`)
@@ -237,21 +278,11 @@ test "a yes gives up only the game that was asked about" {
   expect hand(asking) == begun and asking.is_visible("Hint (2)")
 }
 
-type Played = untouched | begun | finished
-
-fn play_until(tab: BrowserTab, played: Played) {
-  match played {
-    :untouched => {}
-    :begun => tab.click("Hint (3)")
-    :finished => trip_three_times(tab)
-  }
-}
-
 // It tabs to the buttons and doesn't name them, so that it tries any that's added later.
 test "no button of a tab that's behind changes the free game that another is playing" {
   set_time_limit(120s)
   tab = open_free_game(1)
-  played = each(Played.untouched, Played.begun, Played.finished)
+  played = each(Played.all)
   play_until(tab, played)
   if each(false, true) {
     tab.click("Today's game")
