@@ -13,7 +13,7 @@ pub type Mode = daily | free
 Mode is Json
 
 var first_free_seed = random_seed()
-pub var day = today()
+var opened_on = today()
 
 // The card that's been picked up, and is waiting for a side.
 pub var chosen: Slot? = none
@@ -23,8 +23,12 @@ live kept = storage.slot("progress", Progress(@first_free_seed), on.outside_chan
 // Each tab has its own mode, so a new visit starts with today's game.
 live kept_mode = storage.slot("mode", Mode.daily, area: :tab)
 
+// It has its own day too, so that a reload after midnight doesn't take away a half-played game.
+live kept_day = storage.slot("day", @opened_on, area: :tab, shows_notice: false)
+
 pub live progress = @kept.value
 pub live mode = @kept_mode.value
+pub live day = @kept_day.value
 live choice = if @mode == :daily { Choice.daily(@day.day_number()) } else { Choice.free }
 
 pub live saved = @progress.saved(@choice)
@@ -41,15 +45,17 @@ fn random_seed() -> Int { Random.below(2_000_000_000) }
 // A tab that's left open gets the new day's game when the player comes back to it, unless they're
 // in the middle of the old one.
 task follow_the_date {
+  // A slot doesn't save its default.
+  @kept_day.set(@day)
   loop {
-    await Window.wait_for(["focus", "visibilitychange"])
     catch_up_with_date()
+    await Window.wait_for(["focus", "visibilitychange"])
   }
 }
 
 fn catch_up_with_date() {
   if @mode == :daily and not @is_under_way and @day != today() {
-    @day = today()
+    @kept_day.set(today())
     @chosen = none
   }
 }

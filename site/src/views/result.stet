@@ -27,7 +27,9 @@ view GameResult() {
         "Keep skipping"
       </button>
     } else {
-      <button class="chunky gold" autofocus on.click={play.deal_free_game(play.saved)}>"Play again"</button>
+      <button class="chunky gold" autofocus on.click={play.deal_free_game(play.saved)}>
+        "Play again"
+      </button>
     }
     <button class="chunky" on.click={share.copy_result()}>"Copy result"</button>
   </div>
