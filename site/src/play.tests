@@ -204,6 +204,15 @@ test "a tab that was left on free play overnight has the new day's game" {
   expect hand(tab) == next_days_hand
 }
 
+test "a click on Today's game brings the new day's, in a tab that never left the screen" {
+  tab = open_saved(`{"free": {"seed": 1}}`)
+  play_cards(tab, "4>")
+  come_back_after(tab, 24h)
+  trip_three_times(tab)
+  tab.click("Today's game")
+  expect hand(tab) == next_days_hand
+}
+
 type WayBack = show_the_tab | reload | from_free_play | reload_in_free_play
 
 fn go_back(tab: BrowserTab, way: WayBack) {
