@@ -36,8 +36,9 @@ that its owner is likeliest to want a say in.
   count on a face-down leftover that you might remember, or stop at the end of the rhyme.
 - A game has three hints. Each shows a longest safe run, until the end of that line.
 - The daily game follows your own calendar, and can be played once. A tab that's left open overnight
-  lets you finish the old day's game, even if it's reloaded, but a new tab has the new day's. The
-  last seven days that you played are remembered, in case your clock goes back.
+  lets you finish the old day's game, even if it's reloaded, but a new tab has the new day's. A
+  game that's finished or untouched gives way when you come back to the tab or press "Today's game".
+  The last seven days that you played are remembered, in case your clock goes back.
 
 ## What's proved
 

@@ -53,7 +53,7 @@ task follow_the_date {
   }
 }
 
-fn catch_up_with_date() {
+pub fn catch_up_with_date() {
   if @mode == :daily and not @is_under_way and @day != today() {
     @kept_day.set(today())
     @chosen = none

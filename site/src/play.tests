@@ -213,14 +213,14 @@ test "a click on Today's game brings the new day's, in a tab that never left the
   expect hand(tab) == next_days_hand
 }
 
-type WayBack = show_the_tab | reload | from_free_play | reload_in_free_play | click | press_enter
+type WayBack = show_the_tab | reload | from_free_play | reload_in_free_play | click | enter | space
 
 fn go_back(tab: BrowserTab, way: WayBack) {
   match way {
     :show_the_tab => come_back_after(tab, 1s)
     :reload => tab.reload()
     :click => tab.click("Today's game")
-    :press_enter => tab.press_in("Today's game", "enter")
+    :enter | :space => tab.press_in("Today's game", way.name)
     :from_free_play | :reload_in_free_play => {
       tab.click("Free play")
       if way == :reload_in_free_play { tab.reload() }

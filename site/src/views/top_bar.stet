@@ -34,12 +34,15 @@ pub view TopBar() {
       "Between Two Ropes"
     </h1>
     <div class="modes">
+      // The selected tab's game may be yesterday's, and pressing it sends no on.select or on.click.
       <tabs.Tabs
         id="mode"
         aria-label="Game"
         items={Mode.all}
         selected={play.mode}
         on.select={play.switch_to(value)}
+        on.pointerup={play.catch_up_with_date()}
+        on.keyup={if event.key is "Enter" | " " { play.catch_up_with_date() }}
       >
         view label(mode) {
           if mode == :daily { "Today's game" } else { "Free play" }
