@@ -104,6 +104,12 @@ test "nothing spills off the side of a phone or a tablet" {
   }
 }
 
+test "a small phone has room for the name of each kind of game" {
+  tab = open_free_game(2)
+  tab.resize(340, 640)
+  expect not tab.overflows_horizontally(css("[role=tablist]"))
+}
+
 test "clicking about at random never breaks the page" {
   set_time_limit(120s)
   tab = open_tab("/")
