@@ -104,10 +104,22 @@ test "nothing spills off the side of a phone or a tablet" {
   }
 }
 
-test "a small phone has room for the name of each kind of game" {
+// These can scroll or be cut off inside themselves, while the page as a whole still fits.
+test "each part of the page and each dialog has room for what's in it" {
+  set_time_limit(120s)
   tab = open_free_game(2)
-  tab.resize(340, 640)
-  expect not tab.overflows_horizontally(css("[role=tablist]"))
+  tab.click("Hint (3)")
+  tab.resize(each(320, 340, 390, 768), 640)
+  parts = ["html", ".top", "[role=tablist]", ".scorecard", ".yard", ".actions", ".sheet"]
+  var cramped = parts.filter(part => tab.overflows_horizontally(css(part)))
+  for button in ["Rhyme book", "How to play", "New game"] {
+    tab.click(button)
+    wait(1s)
+    if tab.overflows_horizontally(css("dialog")) { cramped.push(button) }
+    tab.press("escape")
+  }
+
+  expect cramped == []
 }
 
 test "clicking about at random never breaks the page" {
