@@ -24,7 +24,7 @@
   .advice { display: grid; place-items: center; min-height: 2.6em; font-size: 0.95rem; line-height: 1.3; }
   .hand { --unit: min(16.5cqw, 4.5rem); gap: 2cqw; padding-top: 0; }
   .exit { min-width: 0; }
-  .actions { gap: 2cqw; }
+  .actions { flex-wrap: wrap; gap: 0.6rem 2cqw; }
   .actions button { padding-inline: 0.9rem; font-size: 0.92rem; }
   .give { padding-block: 0.45rem; font-size: 0.95rem; }
 }

@@ -3,7 +3,7 @@ header { display: flex; align-items: center; justify-content: space-between; mar
 h2, .tally { margin: 0; }
 .tally { color: var(--soft-ink); }
 
-.pages { display: grid; grid-template-columns: repeat(auto-fill, minmax(17rem, 1fr)); gap: 0.6rem; margin-top: 1rem; }
+.pages { display: grid; grid-template-columns: repeat(auto-fill, minmax(min(17rem, 100%), 1fr)); gap: 0.6rem; margin-top: 1rem; }
 article { padding: 0.7rem 1rem; border-radius: 12px; background: #f7f0df; }
 .finished { background: #ffe9a3; }
 .finished h3::after { content: " ★" / ", finished"; color: #a86a00; }

@@ -20,6 +20,6 @@ h1 img { width: 1.6em; height: 1.6em; }
 
 @media (width < 46rem) {
   h1 { margin-right: 0; }
-  .modes { order: 1; justify-content: space-between; gap: 0; width: 100%; }
+  .modes { flex-wrap: wrap; order: 1; justify-content: space-between; gap: 0; width: 100%; }
   .modes .ghost { padding-inline: 0.25rem; }
 }
