@@ -132,7 +132,7 @@ pub fn Game.apply(edit self, step: Step) {
   // The next turn comes when it's asked for, if this one is over and wasn't the third.
   spec moves_on = step == :next_turn and before.turn().is_over() and before.current < 2
   claim @current == before.current + if moves_on { 1 } else { 0 }
-  claim @rhymes == before.rhymes
+  claim @rhymes == before.rhymes and @rhyme() == @rhymes[@current]
 
   // A hint can be had if one is left, none is showing, and there's a safe jump to show. It costs
   // one, and no other step changes how many are left.

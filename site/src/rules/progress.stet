@@ -131,6 +131,10 @@ fn keep_daily(edit dailies: List<SavedGame>, played: SavedGame) {
       or pushes_out(before, played.seed, day)
   }
 
+  // They stay in the order that they were last played in, which `pushes_out` takes for granted.
+  spec by_age = before.filter(saved => saved.seed != played.seed) + [played]
+  claim dailies == if by_age.size > 7 { by_age[1..] } else { by_age }
+
   dailies.retain(saved => saved.seed != played.seed)
   dailies.push(played)
   if dailies.size > days_kept { _ = dailies.remove(0) }

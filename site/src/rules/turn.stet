@@ -90,6 +90,12 @@ pub fn Turn.jump(edit self, move: Move) {
     identical(self, Turn { ..before, stage: :tripped(played) })
   }
 
+  // The stars on a queue's leftovers go by this count.
+  claim every side: Side {
+    @cards_given(side) - before.cards_given(side)
+      == if side == move.side { @jumps.size - before.jumps.size } else { 0 }
+  }
+
   if not @can_jump() { return }
   card = @board.hand[move.slot]
   if @board.fits(move.slot) {
