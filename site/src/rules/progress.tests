@@ -1,4 +1,5 @@
 import ./board { Move }
+import ./lookahead { longest_safe_run }
 
 const any_jump = Step.jump(Move { slot: 0, side: :right })
 
@@ -18,6 +19,19 @@ test "a step that the game doesn't allow isn't saved" {
   var progress = Progress(1)
   progress.take_step(:free, progress.saved(:free), :step_out)
   expect progress == Progress(1)
+}
+
+// A none follows the safe run, since steps that are all drawn at random would seldom score.
+test "a saved game comes back as it was played" (seed: u32, is_daily: Bool, steps: [Step?; 24]) {
+  choice = if is_daily { Choice.daily(seed) } else { Choice.free }
+  var progress = Progress(seed), game = Game(seed)
+  for drawn in steps {
+    safe_jump = longest_safe_run(game.turn().board).first().map(move => Step.jump(move))
+    step = drawn else (safe_jump else any_jump)
+    progress.take_step(choice, progress.saved(choice), step)
+    game.apply(step)
+    expect progress.saved(choice).game() == game
+  }
 }
 
 test "the last seven days that were played are kept, even if the clock jumps about" {
