@@ -77,9 +77,9 @@ The claims about saving take a game to be whatever `replay` makes of its seed an
 
 ## What's checked in other ways
 
-- The compiler stops a view from reading a face-down card or the cards to be drawn, which are
-  private, and from playing moves ahead to turn them up (package.stet). A view could still read the
-  opening cards of a later turn, so that's left to the tests.
+- The compiler stops a view from reading a queue's face-down cards, the cards to be drawn or a later
+  turn, which are private, and from dealing or playing ahead to turn them up (package.stet). A view
+  could still work out your face-down leftovers from your jumps, so that's left to the tests.
 - Every turn starts with at least four safe beats. That's checked on every deal: the dealer shuffles
   until it's so, and isn't proved to finish.
 

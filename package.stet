@@ -10,4 +10,8 @@ limits site
   only site/src/rules/ may use site/src/rules/game.replay
   only site/src/play may use site/src/rules/progress.SavedGame.game, site/src/rules/progress.Progress.take_step
 
+  // So would one that dealt from the seed again, or compared a queue with its own guesses.
+  only site/src/rules/ may use site/src/rules/game.Game.new, site/src/rules/dealer.deal
+  only site/src/rules/ may use site/src/rules/queue.Queue.new
+
 ui site/

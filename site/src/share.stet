@@ -19,7 +19,7 @@ pub action copy_result() {
   skip if running
 
   which = if play.mode == :daily { "{play.day}" } else { "free play" }
-  rows = play.game.turns.map(row).join("\n")
+  rows = play.game.turns_so_far().map(row).join("\n")
   if await Clipboard.write("Between Two Ropes, {which}\n{rows}\nTotal: {play.game.total()}") {
     toasts.show("Copied. Paste it to a friend!", kind: :success)
   } else {

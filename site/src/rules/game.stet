@@ -16,7 +16,8 @@ pub type Step = jump(Move) | step_out | next_turn | hint
 pub Step is Json
 
 pub type Game {
-  pub readonly turns: [Turn; turns_in_game],
+  // These are private, so that no other file can show the cards of a turn that's still to come.
+  turns: [Turn; turns_in_game],
   pub readonly rhymes: [Rhyme; turns_in_game],
   pub readonly current: TurnIndex = 0,
   pub readonly hints_left: Int = hints_in_game,
@@ -53,6 +54,12 @@ pub fn Game.new(seed: Int) -> Game {
 
 pub fn Game.turn(self) -> Turn { @turns[@current] }
 pub fn Game.rhyme(self) -> Rhyme { @rhymes[@current] }
+
+pub fn Game.turns_so_far(self) -> [Turn] {
+  claim result == @turns[..@current + 1]
+
+  @turns[..@current + 1]
+}
 
 pub fn Game.is_over(self) -> Bool {
   claim result == every turn in @turns { turn.stage != :skipping }

@@ -1,16 +1,17 @@
 // What each turn has scored, and what's at stake in this one.
 import ../play
+import ../rules/game { turns_in_game }
 import ../rules/turn { Turn }
 
 pub view Scorecard() {
   <dl class="scorecard" aria-label="Scores">
-    for index, turn in play.game.turns key index {
-      <div class.current={index == play.game.current and not turn.is_over()}>
+    for index in 0..turns_in_game {
+      <div class.current={index == play.game.current and not play.turn.is_over()}>
         <dt>"Turn {index + 1}"</dt>
-        if index > play.game.current {
-          <dd><b class="later">"–"</b></dd>
-        } else {
+        if play.game.turns_so_far().get(index) is some(turn) {
           <TurnScore turn={turn}/>
+        } else {
+          <dd><b class="later">"–"</b></dd>
         }
       </div>
     }
