@@ -39,6 +39,8 @@ that its owner is likeliest to want a say in.
   lets you finish the old day's game, even if it's reloaded, but a new tab has the new day's. A
   game that's finished or untouched gives way when you come back to the tab or press "Today's game".
   The last seven days that you played are remembered, in case your clock goes back.
+- If any part of what's saved can't be read, the page starts afresh without saying so, and that
+  includes your best score and your book.
 
 ## What's proved
 
@@ -73,7 +75,8 @@ about what the page draws, which rule a button calls, or what reaches the browse
 - A new free game replaces only the one that the tab was showing. If another tab has played on or
   dealt since, nothing changes (progress.stet).
 
-The claims about saving take a game to be whatever `replay` makes of its seed and steps, which is only tested.
+The claims about saving take a game to be whatever `replay` makes of its seed and steps, which is only
+tested: generated games have to come back as they were played.
 
 ## What's checked in other ways
 
@@ -91,7 +94,8 @@ The claims about saving take a game to be whatever `replay` makes of its seed an
   full, and that the page keeps your best score and your book when it deals a free game.
 - What the page shows. Tests read back the queues, the hand, the counter, the heights of the ropes,
   the rhyme and the scores, and compare five whole games with the rules after each step. They play
-  by mouse, keyboard and touch, click about at random, and check that the page fits a phone.
+  by mouse, keyboard and touch, click about at random, and check that the page and its dialogs fit
+  a phone, down to 320 pixels wide.
 - That the page gives no hidden card away. Two pairs of games that differ only in hidden cards have
   to have the same text, and the same values for a list of attributes on every element
   (views/queues.tests).
