@@ -19,8 +19,7 @@ It's written in Stet, whose pages are experimental, and it has only been tried i
 
 ## The rules
 
-The brief in SPEC.md is loose, and these are the choices that were made. The first two are the ones
-that its owner is likeliest to want a say in.
+The brief in SPEC.md is loose, and these rules fill it in.
 
 - **You can step out only at the end of a line of the rhyme,** which is every fourth beat. The next
   gap is always in sight, so if you could leave on any beat you'd never trip. This way, starting a
