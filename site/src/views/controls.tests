@@ -1,5 +1,5 @@
 import test_tabs { css, open_tab, wait }
-import ../helpers { first_line, open_free_game, open_saved, play_cards, second_line, text_of }
+import ../helpers { first_line, open_free_game, open_saved, pick, play_cards, second_line, text_of }
 
 with test_tabs
 
@@ -60,4 +60,46 @@ test "a hint stops at the end of the rhyme, though the counter doesn't" {
   expect text_of(tab, ".count") == "2 safe beats"
   expect text_of(tab, ".order") == "1"
   expect text_of(tab, ".advice").ends_with("That's as far as the safe run goes.")
+}
+
+const warning_at_36 = "Hint: 14 to Dot, then 14. That's only 2 of the 4 beats you need, so going on risks your 36. You can step out now."
+
+test "a hint that can't finish the next line says so, even after a reload" {
+  tab = open_saved(`{"free": {"seed": 1}}`)
+  play_cards(tab, "{first_line} {second_line}")
+  tab.click("Hint (3)")
+  expect text_of(tab, ".advice") == warning_at_36
+  tab.reload()
+  expect text_of(tab, ".advice") == warning_at_36 and tab.is_visible("Hint (2)")
+  tab.click("Step out with 36")
+  expect tab.is_visible("You scored 36!")
+}
+
+test "a hint's warning gives way to a card that's picked up, and ends with the next jump" {
+  tab = open_saved(`{"free": {"seed": 1}}`)
+  play_cards(tab, "{first_line} {second_line}")
+  tab.click("Hint (3)")
+  pick(tab, "14")
+  expect text_of(tab, ".advice") == "14 fits. Now give it to Dot or Moe, and their queue moves up."
+  pick(tab, "14")
+  expect text_of(tab, ".advice") == warning_at_36
+  play_cards(tab, "<14")
+  expect text_of(tab, ".advice") == "Hint: play 14. That's as far as the safe run goes."
+}
+
+test "a hint of one card goes straight on to its warning" {
+  tab = open_saved(`{"free": {"seed": 1}}`)
+  play_cards(tab, "{first_line} {second_line} 14> 6> 14> 8>")
+  tab.click("Hint (3)")
+  expect text_of(tab, ".advice")
+    == "Hint: play 7. That's only 1 of the 4 beats you need, so going on risks your 78. You can step out now."
+}
+
+test "a hint that can finish the next line has no warning" {
+  tab = open_saved(`{"free": {"seed": 1}}`)
+  wait(24h)
+  tab.reload()
+  play_cards(tab, "<7 <3 7> 10>")
+  tab.click("Hint (3)")
+  expect text_of(tab, ".advice") == "Hint: 19 to Dot, 8 to Moe, 17 to Moe, 12 to Dot, then 8."
 }
