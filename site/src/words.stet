@@ -23,6 +23,17 @@ pub fn next_ropes(board: Board, side: Side) -> Text {
 
 // What to do now, in a turn that isn't over.
 pub fn advice(turn: Turn, chosen: Slot?, safe_beats: Int, hint: [Move]) -> Text {
+  // A hint warns exactly when the player may step out and its run can't finish the next line.
+  spec shows_hint = turn.can_jump() and chosen is none and not hint.is_empty()
+  claim if shows_hint {
+    result.ends_with("You can step out now.") == (turn.can_step_out() and hint.size < 4)
+  }
+
+  // A player who could take the pot is told so, unless they're shown a way through the next line.
+  claim if turn.can_step_out() and chosen is none and hint.size < 4 {
+    result.contains("Step out") or result.contains("step out")
+  }
+
   if not turn.can_jump() { return "That's the whole rhyme! Step out and take a bow." }
   if chosen is some(slot) { return about_card(turn.board, slot) }
   if not hint.is_empty() { return about_hint(turn.board, hint) }

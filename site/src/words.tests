@@ -1,3 +1,5 @@
+import ./rules/game { Game }
+import ./rules/lookahead { safe_beats }
 import ./rules/queue { Queue }
 
 // After four jumps the ropes are at 1 and 2, and nothing fits.
@@ -32,4 +34,27 @@ test against_best {
   0, 10  => "Your best is 10."
   45, 46 => "Your best is 46."
   46, 46 => "That's your best so far."
+}
+
+// This plays each hint's run to see where it really ends.
+test "a hint leaves a player in the middle of a line only after a warning" (seed: u32) {
+  var game = Game(seed)
+  while game.turn().can_jump() and safe_beats(game.turn().board) > 0 {
+    var hinted = copy game
+    hinted.apply(:hint)
+    (turn, run) = (hinted.turn(), hinted.hint())
+    said = advice(turn, none, safe_beats(turn.board), run)
+
+    var followed = copy turn
+    for move in run[..min(run.size, 4)] { followed.jump(move) }
+    if turn.can_step_out() and not followed.can_step_out() {
+      expect said.ends_with(
+        ". That's only {followed.streak() - turn.streak()} of the 4 beats you need, so going on risks your {turn.pot()}. You can step out now."
+      )
+    } else {
+      expect not said.contains("risks")
+    }
+
+    game.apply(:jump(run[0]))
+  }
 }
