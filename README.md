@@ -33,7 +33,8 @@ The brief in SPEC.md is loose, and these rules fill it in.
   78 and 136, and then the rhyme is over. A game is three turns.
 - The safe-beats counter uses only your hand and the face-up cards, so it's 5 at most. It doesn't
   count on a face-down leftover that you might remember, or stop at the end of the rhyme.
-- A game has three hints. Each shows a longest safe run, until the end of that line.
+- A game has three hints. Each shows a longest safe run, until the end of that line. If you may
+  step out and the run is shorter than four beats, the hint says so, and what going on would risk.
 - The daily game follows your own calendar, and can be played once. A tab that's left open overnight
   lets you finish the old day's game, even if it's reloaded, but a new tab has the new day's. A
   game that's finished or untouched gives way when you come back to the tab or press "Today's game".
@@ -43,8 +44,9 @@ The brief in SPEC.md is loose, and these rules fill it in.
 
 ## What's proved
 
-These hold for all cards and moves. The claims are in site/src/rules/, and they stop there: none is
-about what the page draws, which rule a button calls, or what reaches the browser's storage.
+These hold for all cards and moves. The claims are in site/src/rules/ and words.stet, and they stop
+there: none is about what the page draws, which rule a button calls, or what reaches the browser's
+storage.
 
 - A jump succeeds exactly when the card is strictly between the two ropes, whichever is higher. Any
   other card trips you (card.stet, turn.stet).
@@ -56,6 +58,9 @@ about what the page draws, which rule a button calls, or what reaches the browse
 - A hint's run is safe in the same way, and is as long as the counter says unless the rhyme ends
   sooner. A game starts with three hints, each one that's shown uses one up, and none comes back.
   A hint lasts until its line or its turn ends (game.stet).
+- A hint's words end with the warning exactly when you may step out and its run is shorter than four
+  beats. Whenever you may step out and haven't picked up a card, the advice says so, unless it's a
+  hint that finishes the next line (words.stet). The warning's figures are only tested.
 - The counter, the hint and the steps that you may take are the same whatever is face down, still
   to be drawn or dealt for another turn (game.stet).
 - A longer streak has a larger pot. A turn scores its pot if you step out, and otherwise nothing.

@@ -36,7 +36,7 @@ pub fn advice(turn: Turn, chosen: Slot?, safe_beats: Int, hint: [Move]) -> Text 
 
   if not turn.can_jump() { return "That's the whole rhyme! Step out and take a bow." }
   if chosen is some(slot) { return about_card(turn.board, slot) }
-  if not hint.is_empty() { return about_hint(turn.board, hint) }
+  if not hint.is_empty() { return about_hint(turn, hint) }
   if turn.can_step_out() { return about_next_line(turn, safe_beats) }
   if safe_beats == 0 { return "Uh-oh. Nothing in your hand is {gap(turn.board)}." }
   "Pick a card {gap(turn.board)}."
@@ -51,15 +51,20 @@ fn about_card(board: Board, slot: Slot) -> Text {
   }
 }
 
-// The last card of a run has no side, since the run ends there either way.
-fn about_hint(board: Board, run: [Move]) -> Text {
-  steps = run[..run.size - 1].map(move => "{board.hand[move.slot]} to {turner_name(move.side)}")
-  last_card = board.hand[run[run.size - 1].slot]
-  if steps.is_empty() {
-    return "Hint: play {last_card}. That's as far as the safe run goes."
+fn about_hint(turn: Turn, run: [Move]) -> Text {
+  hint = "Hint: {spell_out(turn.board, run)}."
+  if turn.can_step_out() and run.size < line_beats {
+    return "{hint} That's only {run.size} of the {line_beats} beats you need, so going on risks your {turn.pot()}. You can step out now."
   }
 
-  "Hint: {steps.join(", ")}, then {last_card}."
+  if run.size == 1 { "{hint} That's as far as the safe run goes." } else { hint }
+}
+
+// The last card of a run has no side, since the run ends there either way.
+fn spell_out(board: Board, run: [Move]) -> Text {
+  steps = run[..run.size - 1].map(move => "{board.hand[move.slot]} to {turner_name(move.side)}")
+  last_card = board.hand[run[run.size - 1].slot]
+  if steps.is_empty() { "play {last_card}" } else { "{steps.join(", ")}, then {last_card}" }
 }
 
 fn about_next_line(turn: Turn, safe_beats: Int) -> Text {
