@@ -80,6 +80,35 @@ test "when nothing fits in the middle of a line, there's no way out but to trip"
   expect tab.is_visible("Tripped!")
 }
 
+test "when nothing fitted, the result and the picture name no card, however the player tripped" {
+  tab = open_tab("/")
+  play_cards(tab, "{first_line} {second_line} <14 <14")
+  if each(true, false) { tab.click("Take the tumble") } else { play_cards(tab, "2>") }
+  expect text_of(tab, ".result p")
+    == "Nothing in your hand was between 11 and 17. There goes your pot of 55."
+  expect tab.count(css(".tried, .tag.you")) == 0
+}
+
+test "the game's last screen names no card either, if nothing fitted" {
+  tab = open_tab("/")
+  for moves in ["<17", "10> 19>"] {
+    play_cards(tab, moves)
+    tab.click("Next turn")
+  }
+
+  play_cards(tab, "13>")
+  tab.click("Take the tumble")
+  expect tab.is_visible("Final score: 0")
+  expect tab.texts(css(".result p"))[0]
+    == "Tripped! Nothing in your hand was between 9 and 15. There goes your pot of 1."
+}
+
+test "a card is named if another would have fitted" {
+  tab = open_tab("/")
+  play_cards(tab, "<17")
+  expect text_of(tab, ".result p") == "17 isn't between 2 and 9."
+}
+
 test "a card can be put back, and a double click plays only one" {
   tab = open_tab("/")
   pick(tab, "4")
