@@ -1,5 +1,5 @@
 // One go in the ropes, from the first jump to stepping out or tripping.
-import ./board { Board, Move, Side }
+import ./board { Board, Move, Side, Slot }
 import ./card { Card }
 
 pub const line_beats = 4
@@ -104,6 +104,18 @@ pub fn Turn.jump(edit self, move: Move) {
   } else {
     @stage = :tripped(card)
   }
+}
+
+// When nothing fits, the turn keeps no trace of which card was played, so none can be blamed.
+pub proof fn a_forced_trip_blames_no_card(turn: Turn, one_move: Move, other_move: Move) {
+  require every slot: Slot { not turn.board.fits(slot) }
+  claim after_jump(turn, one_move) == after_jump(turn, other_move)
+}
+
+spec fn after_jump(turn: Turn, move: Move) -> Turn {
+  var next = turn
+  next.jump(move)
+  next
 }
 
 pub fn Turn.step_out(edit self) {
