@@ -28,7 +28,8 @@ The brief in SPEC.md is loose, and these rules fill it in.
   takes the last place. A queue has three cards face up and two face down.
 - You hold five cards, and draw one after each jump. The turners' cards are from 1 to 20. Yours are
   from 2 to 19, since a 1 or a 20 could never fit. Each pack has two of each number.
-- Any card may be played, and one that doesn't fit trips you. The page warns you first.
+- Any card may be played, and one that doesn't fit trips you. The page warns you first. If nothing
+  in your hand fitted, the result says that, and neither it nor the picture names a card.
 - The first jump adds 1 to the pot, the second 2, and so on. So the four lines bring it to 10, 36,
   78 and 136, and then the rhyme is over. A game is three turns.
 - The safe-beats counter uses only your hand and the face-up cards, so it's 5 at most. It doesn't
@@ -50,6 +51,8 @@ storage.
 
 - A jump succeeds exactly when the card is strictly between the two ropes, whichever is higher. Any
   other card trips you (card.stet, turn.stet).
+- A trip records the card that you played exactly when another would have fitted. Otherwise the turn
+  ends the same whichever you play, so there's no card for the page to blame (turn.stet).
 - Each queue keeps its order. After a jump, the chosen one has moved up by one place and ends with
   your card, and the other is as it was (queue.stet, board.stet, game.stet).
 - The safe-beats counter is the length of a run that your hand can make against the face-up cards,

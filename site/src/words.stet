@@ -91,8 +91,9 @@ pub fn turn_headline(turn: Turn) -> Text {
 }
 
 pub fn turn_detail(turn: Turn) -> Text {
-  if turn.stage is :tripped(card) {
+  if turn.stage is :tripped(blamed) {
     loss = if turn.pot() > 0 { " There goes your pot of {turn.pot()}." } else { "" }
+    card = blamed else return "Nothing in your hand was {gap(turn.board)}.{loss}"
     return "{card} isn't {gap(turn.board)}.{loss}"
   }
 

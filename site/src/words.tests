@@ -24,9 +24,15 @@ test "the end of a turn says how far it got, and mentions a pot only if one was 
   scored.step_out()
   expect turn_detail(scored) == "You stepped out after 4 beats."
 
-  var tripped = Turn(Board { ..cornered(0).board, hand: [20; 5] }, [9; 16])
+  var tripped = Turn(Board { ..cornered(0).board, hand: [20, 20, 20, 20, 9] }, [9; 16])
   tripped.jump(Move { slot: 0, side: :left })
   expect turn_detail(tripped) == "20 isn't between 1 and 20."
+}
+
+test "a trip blames the hand and not a card, if none fitted" {
+  var tripped = Turn(Board { ..cornered(0).board, hand: [20; 5] }, [9; 16])
+  tripped.jump(Move { slot: 0, side: :left })
+  expect turn_detail(tripped) == "Nothing in your hand was between 1 and 20."
 }
 
 test against_best {

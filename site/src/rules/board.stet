@@ -43,6 +43,12 @@ pub fn Board.fits(self, slot: Slot) -> Bool {
   is_between(@hand[slot], @left.rope(), @right.rope())
 }
 
+pub fn Board.any_card_fits(self) -> Bool {
+  claim result == any slot: Slot { @fits(slot) }
+
+  @hand.any(card => is_between(card, @left.rope(), @right.rope()))
+}
+
 // The board after a good jump, in which `drawn` has taken the played card's slot.
 pub fn Board.after(self, move: Move, drawn: Card) -> Board {
   claim every side: Side {

@@ -7,7 +7,9 @@ pub const rhyme_lines = 4
 pub const rhyme_beats = line_beats * rhyme_lines
 
 pub type Streak = Int where 0 <= it <= rhyme_beats
-pub type Stage = skipping | stepped_out | tripped(Card)
+
+// A trip has the card to blame, which is none if no card in the hand would have fitted.
+pub type Stage = skipping | stepped_out | tripped(Card?)
 pub data Jump { card: Card, side: Side }
 
 pub fn pot_after(streak: Streak) -> Int { streak * (streak + 1) / 2 }
@@ -86,8 +88,10 @@ pub fn Turn.jump(edit self, move: Move) {
       and @jumps == before.jumps + [Jump { card: played, side: move.side }]
       and @board == before.board.after(move, before.stock[before.jumps.size])
       and @stock == before.stock
-  } else {
+  } else if any slot: Slot { before.board.fits(slot) } {
     identical(self, Turn { ..before, stage: :tripped(played) })
+  } else {
+    identical(self, Turn { ..before, stage: :tripped(none) })
   }
 
   // The stars on a queue's leftovers go by this count.
@@ -101,8 +105,10 @@ pub fn Turn.jump(edit self, move: Move) {
   if @board.fits(move.slot) {
     @board = @board.after(move, @stock[@streak()])
     @jumps.push(Jump { card, side: move.side })
-  } else {
+  } else if @board.any_card_fits() {
     @stage = :tripped(card)
+  } else {
+    @stage = :tripped(none)
   }
 }
 

@@ -67,7 +67,7 @@ pub view Scene() {
 view Ropes() {
   live board = play.turn.board
   live tried = match play.turn.stage {
-    :tripped(card) => some(card)
+    :tripped(blamed) => blamed
     else => play.chosen.map(slot => @board.hand[slot])
   }
 
