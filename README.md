@@ -65,7 +65,8 @@ storage.
   beats. Whenever you may step out and haven't picked up a card, the advice says so, unless it's a
   hint that finishes the next line (words.stet). The warning's figures are only tested.
 - The counter, the hint and the steps that you may take are the same whatever is face down, still
-  to be drawn or dealt for another turn (game.stet).
+  to be drawn or dealt for another turn (game.stet). So are the words of the advice and of a turn's
+  result (words.stet).
 - A longer streak has a larger pot. A turn scores its pot if you step out, and otherwise nothing.
   You can step out after 4, 8, 12 or 16 jumps, unless you've tripped (turn.stet).
 - A game is three turns, in order, with three different rhymes, and you're never left without a

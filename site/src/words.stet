@@ -101,6 +101,21 @@ pub fn turn_detail(turn: Turn) -> Text {
   "You stepped out after {turn.streak()} beats."
 }
 
+// Neither the advice nor a turn's result gives away a card that's face down or still to be drawn.
+pub proof fn hidden_cards_change_no_words(
+  one: Turn,
+  other: Turn,
+  chosen: Slot?,
+  safe_beats: Int,
+  hint: [Move],
+) {
+  require one.board.sight() == other.board.sight()
+  require one.jumps == other.jumps and one.stage == other.stage
+
+  claim advice(one, chosen, safe_beats, hint) == advice(other, chosen, safe_beats, hint)
+  claim turn_detail(one) == turn_detail(other)
+}
+
 pub table rank(total: Int) -> Str {
   0         => "Scraped knees all round."
   1..=59    => "You're finding your feet."
