@@ -213,6 +213,16 @@ test "a click on Today's game brings the new day's, in a tab that never left the
   expect hand(tab) == next_days_hand
 }
 
+// A screen reader may send a click with no pointer or key event.
+test "a click alone on Today's game brings the new day's, unless the old one is half played" {
+  tab = open_saved(`{"free": {"seed": 1}}`)
+  is_begun = each(false, true)
+  if is_begun { play_cards(tab, "4>") }
+  wait(24h)
+  tab.fire_event("Today's game", "click")
+  expect hand(tab) == if is_begun { ["2", "5", "12", "13", "17"] } else { next_days_hand }
+}
+
 type WayBack = show_the_tab | reload | from_free_play | reload_in_free_play | click | enter | space
 
 fn go_back(tab: BrowserTab, way: WayBack) {
