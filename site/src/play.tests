@@ -223,13 +223,22 @@ test "a click alone on Today's game brings the new day's, unless the old one is 
   expect hand(tab) == if is_begun { ["2", "5", "12", "13", "17"] } else { next_days_hand }
 }
 
-type WayBack = show_the_tab | reload | from_free_play | reload_in_free_play | click | enter | space
+type WayBack =
+  | show_the_tab
+  | reload
+  | from_free_play
+  | reload_in_free_play
+  | click
+  | click_alone
+  | enter
+  | space
 
 fn go_back(tab: BrowserTab, way: WayBack) {
   match way {
     :show_the_tab => come_back_after(tab, 1s)
     :reload => tab.reload()
     :click => tab.click("Today's game")
+    :click_alone => tab.fire_event("Today's game", "click")
     :enter | :space => tab.press_in("Today's game", way.name)
     :from_free_play | :reload_in_free_play => {
       tab.click("Free play")
@@ -254,6 +263,24 @@ test "every way back leads to the new day's game, but only once the old one isn'
   }
 
   expect hand(tab) == next_days_hand and tab.is_visible("Hint (3)")
+}
+
+test "each kind of control does the same for a click alone as for a mouse's, after midnight" {
+  by_mouse = open_saved(`{"free": {"seed": 2}}`)
+  alone = open_saved(`{"free": {"seed": 2}}`, browser: "other")
+  wait(24h)
+  (card, left, right) = (css(".hand .fits:nth-of-type(2)"), css(".give.left"), css(".give.right"))
+  controls = [
+    "Today's game", "Hint (3)", card, left, "3, fits", right, "Rhyme book", "Close", "How to play",
+    "Let's skip", "Free play", "Hint (3)", "New game", "Keep playing", "17, doesn't fit", left,
+    "Next turn", "Today's game", "Sound",
+  ]
+
+  for control in controls {
+    by_mouse.click(control)
+    alone.fire_event(control, "click")
+    expect alone.screen() == by_mouse.screen()
+  }
 }
 
 // A tab that's frozen doesn't hear what another one saves.
