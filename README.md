@@ -102,8 +102,8 @@ tested: generated games have to come back as they were played.
   full, and that the page keeps your best score and your book when it deals a free game.
 - What the page shows. Tests read back the queues, the hand, the counter, the heights of the ropes,
   the rhyme and the scores, and compare five whole games with the rules after each step. They play
-  by mouse, keyboard and touch, click about at random, and check that the page and its dialogs fit
-  a phone, down to 320 pixels wide.
+  by mouse, keyboard, touch and a screen reader's bare clicks, click about at random, and check that
+  the page and its dialogs fit a phone, down to 320 pixels wide.
 - That the page gives no hidden card away. Two pairs of games that differ only in hidden cards have
   to have the same text, and the same values for a list of attributes on every element
   (views/queues.tests).

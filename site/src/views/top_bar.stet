@@ -1,4 +1,5 @@
 // The title, and the choice between today's game and free play.
+import browser
 import icons { Icon }
 import widgets/dialog
 import widgets/tabs
@@ -34,15 +35,15 @@ pub view TopBar() {
       "Between Two Ropes"
     </h1>
     <div class="modes">
-      // The selected tab's game may be yesterday's, and pressing it sends no on.select or on.click.
+      // The selected tab's game may be yesterday's. Pressing it sends no on.select, and its click
+      // doesn't bubble to an on.click, so this catches the click on its way down.
       <tabs.Tabs
         id="mode"
         aria-label="Game"
         items={Mode.all}
         selected={play.mode}
         on.select={play.switch_to(value)}
-        on.pointerup={play.catch_up_with_date()}
-        on.keyup={if event.key is "Enter" | " " { play.catch_up_with_date() }}
+        on.mount={element.on_click(_ => play.catch_up_with_date(), capture: true)}
       >
         view label(mode) {
           if mode == :daily { "Today's game" } else { "Free play" }
