@@ -45,9 +45,9 @@ The brief in SPEC.md is loose, and these rules fill it in.
 
 ## What's proved
 
-These hold for all cards and moves. The claims are in site/src/rules/ and words.stet, and they stop
-there: none is about what the page draws, which rule a button calls, or what reaches the browser's
-storage.
+These hold for all cards and moves. The claims are in site/src/rules/, words.stet and sound.stet,
+and they stop there: none is about what the page draws, which rule a button calls, or what reaches
+the browser's storage.
 
 - A jump succeeds exactly when the card is strictly between the two ropes, whichever is higher. Any
   other card trips you (card.stet, turn.stet).
@@ -82,6 +82,7 @@ storage.
   played longest ago (progress.stet).
 - A new free game replaces only the one that the tab was showing. If another tab has played on or
   dealt since, nothing changes (progress.stet).
+- With the sound switched off, no jump, step out or trip plays a note (sound.stet).
 
 The claims about saving take a game to be whatever `replay` makes of its seed and steps, which is only
 tested: generated games have to come back as they were played.
@@ -91,6 +92,7 @@ tested: generated games have to come back as they were played.
 - The compiler stops a view from reading a queue's face-down cards, the cards to be drawn or a later
   turn, which are private, and from dealing or playing ahead to turn them up (package.stet). A view
   could still work out your face-down leftovers from your jumps, so that's left to the tests.
+- The compiler lets only speaker.stet use the browser's audio, and only sound.stet ask it for notes.
 - Every turn starts with at least four safe beats. That's checked on every deal: the dealer shuffles
   until it's so, and isn't proved to finish.
 
@@ -108,9 +110,10 @@ tested: generated games have to come back as they were played.
   to have the same text, and the same values for a list of attributes on every element
   (views/queues.tests).
 - The copied result, for each way that a turn can end.
+- Which notes a jump, a step out and a trip ask for, and that the Sound button stops and starts them.
 
-No test listens to the sound, even to hear that its switch silences it, watches the animations, or
-measures how fair the shuffle is.
+No test hears what the browser makes of those notes, watches the animations, or measures how fair
+the shuffle is.
 
 ## The code
 
@@ -120,6 +123,7 @@ measures how fair the shuffle is.
 | play.stet | The state. A game is saved as a seed and a list of steps, and the rest is worked out |
 | views/ | The drawing and the controls, each with its styles |
 | words.stet, keys.stet, sound.stet, share.stet | The advice, the keyboard, the chant and the copied result |
+| speaker.stet | The browser's audio, behind a port that tests replace |
 
 The page uses Stet's look, icons, dialogs, tabs, toasts and shortcuts. It doesn't use
 extra/data_table for the scorecard, which is four figures and has no rows, or extra/sortable for the

@@ -14,4 +14,8 @@ limits site
   only site/src/rules/ may use site/src/rules/game.Game.new, site/src/rules/dealer.deal
   only site/src/rules/ may use site/src/rules/queue.Queue.new
 
+  // No sound can go round the switch in sound.stet, or round the tests that listen.
+  only site/src/speaker may use Media
+  only site/src/sound may use site/src/speaker.Speaker.play
+
 ui site/

@@ -3,6 +3,7 @@ import widgets/tabs
 import widgets/toasts
 import ./keys
 import ./play
+import ./speaker { BrowserSpeaker, Speaker }
 import ./views/controls { Controls }
 import ./views/queues { Queues }
 import ./views/result { TurnResult }
@@ -10,6 +11,8 @@ import ./views/rhyme_sheet { RhymeSheet }
 import ./views/scene { Scene }
 import ./views/scorecard { Scorecard }
 import ./views/top_bar { TopBar }
+
+with Speaker = BrowserSpeaker {}
 
 view Page() {
   <div class="page light" on.keydown={keys.press(event)}>
