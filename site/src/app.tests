@@ -1,6 +1,8 @@
 import random { Rng }
-import test_tabs { BrowserTab, css, open_tab, wait }
-import ./helpers { first_line, hand, open_free_game, pick, play_cards, second_line, text_of }
+import test_tabs { BoundingBox, BrowserTab, css, open_tab, wait }
+import ./helpers {
+  first_line, hand, open_free_game, open_saved, pick, play_cards, second_line, text_of,
+}
 import ./rules/board { Move, Side }
 import ./rules/game { Game, Step }
 import ./rules/lookahead { longest_safe_run, safe_beats }
@@ -149,6 +151,62 @@ test "each part of the page and each dialog has room for what's in it" {
   }
 
   expect cramped == []
+}
+
+// Says which parts are out of a window of this size, or overlap. The top bar is among them, so a
+// page that has scrolled doesn't pass.
+fn misplaced(tab: BrowserTab, width: Int, height: Int) -> List<Text> {
+  var parts: List<Text> = [".top", ".scene", ".queue"]
+  if tab.is_visible(css(".result")) {
+    parts += [".result p, .result h2, .result button"]
+  } else {
+    parts += [".advice", ".hand button", ".give", ".actions button"]
+    if tab.is_enabled(css("#card-0")) { parts.push(".counter") }
+  }
+
+  var faults = List<Text>(), placed = List<(Text, BoundingBox)>()
+  for part in parts {
+    for box in tab.bounding_boxes(css(part)) {
+      is_in_view = box.x >= 0.0
+        and box.y >= 0.0
+        and box.x + box.width <= F64(width)
+        and box.y + box.height <= F64(height)
+      if not is_in_view { faults.push("{part} is out of view") }
+      for (other, other_box) in placed {
+        if box.overlaps(other_box) { faults.push("{part} overlaps {other}") }
+      }
+
+      placed.push((part, box))
+    }
+  }
+
+  faults
+}
+
+test "a phone held sideways shows all that's needed to play, with no scroll" {
+  set_time_limit(120s)
+  (width, height) = each((844, 390), (667, 375))
+  tab = open_saved(`{"free": {"seed": 1}}`)
+  tab.set_reduced_motion(true)
+  tab.resize(width, height)
+  expect misplaced(tab, width, height) == []
+  play_cards(tab, "{first_line} {second_line}")
+  tab.click("Hint (3)")
+  expect misplaced(tab, width, height) == []
+  tab.click("Step out with 36")
+  expect tab.is_visible("Next turn") and misplaced(tab, width, height) == []
+}
+
+test "all of a hint's warning can be read on the narrowest phone" {
+  set_time_limit(120s)
+  tab = open_saved(`{"free": {"seed": 1}}`)
+  tab.set_reduced_motion(true)
+  tab.resize(320, 800)
+  play_cards(tab, "{first_line} {second_line}")
+  tab.click("Hint (3)")
+  expect misplaced(tab, 320, 800) == [] and not tab.overflows_horizontally(css(".advice"))
+  advice = tab.bounding_box(css(".advice"))
+  expect not tab.bounding_boxes(css(".order")).any(badge => badge.overlaps(advice))
 }
 
 test "clicking about at random never breaks the page" {
