@@ -197,6 +197,26 @@ test "a phone held sideways shows all that's needed to play, with no scroll" {
   expect tab.is_visible("Next turn") and misplaced(tab, width, height) == []
 }
 
+// 667 by 331 and 844 by 340 are about what's left under a browser's own bar.
+test "every screen of a whole game stays in view, on sideways phones of each size" {
+  set_time_limit(120s)
+  (width, height) = each((568, 320), (667, 331), (740, 360), (844, 340), (956, 440))
+  tab = open_free_game(width)
+  tab.set_reduced_motion(true)
+  tab.resize(width, height)
+  var game = Game(width), rng = random.new(width)
+  while not game.is_over() {
+    step = likely_step(game, edit rng)
+    take_on_page(tab, game, step)
+    game.apply(step)
+    expect misplaced(tab, width, height) == []
+  }
+
+  for part in ["html", ".top", "[role=tablist]", ".scorecard", ".sheet"] {
+    expect not tab.overflows_horizontally(css(part))
+  }
+}
+
 test "all of a hint's warning can be read on the narrowest phone" {
   set_time_limit(120s)
   tab = open_saved(`{"free": {"seed": 1}}`)
