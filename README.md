@@ -9,6 +9,8 @@ out before you trip.
 Click a card and then a turner, or swipe the card to their side. By keyboard, 1 to 5 pick a card,
 ← and → give it, S steps out and H takes a hint. There's one game a day with the same cards for
 everyone, and free play. Your games, your best score and your rhyme book are kept in the browser.
+On a phone held sideways, the cards and buttons stay in view beside the picture, and only the rhyme
+needs a scroll.
 
 It's written in Stet, whose pages are experimental, and it has only been tried in Chromium.
 
@@ -106,6 +108,9 @@ tested: generated games have to come back as they were played.
   the rhyme and the scores, and compare five whole games with the rules after each step. They play
   by mouse, keyboard, touch and a screen reader's bare clicks, click about at random, and check that
   the page and its dialogs fit a phone, down to 320 pixels wide.
+- That a phone held sideways shows the picture, the queues, the counter, the advice, the hand and
+  the buttons, or a turn's result, with no scroll and no overlap. That's tried at sizes from 568 by
+  320 to 956 by 440, for the hint's warning or for each step of a game.
 - That the page gives no hidden card away. Two pairs of games that differ only in hidden cards have
   to have the same text, and the same values for a list of attributes on every element
   (views/queues.tests).

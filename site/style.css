@@ -86,6 +86,30 @@ dialog h2 { color: var(--ink); font-size: 1.4rem; outline: none; }
   .page { padding-inline: 0.5rem; }
 }
 
+/* A phone held sideways has the cards on the right, and the rest beside them. */
+@media (orientation: landscape) and (width < 62rem) and (height < 30rem) {
+  .page { padding-inline: 0.5rem; }
+  main { grid-template: "scores ground" auto "scene ground" auto "rhyme ground" 1fr / minmax(0, 1fr) clamp(22rem, 58%, 28rem); }
+  .yard { display: contents; }
+
+  .ground {
+    grid-area: ground;
+    position: sticky;
+    top: 0.5rem;
+    align-self: start;
+    container-type: inline-size;
+    grid-template-rows: auto 1fr;
+    gap: 0.25rem;
+    min-height: calc(100dvh - 3rem);
+    padding: 0.4rem 0.5rem 0.6rem;
+    border-radius: 16px;
+    background: var(--tarmac);
+    box-shadow: var(--lift);
+  }
+
+  .chunky { min-height: 2.25rem; padding-block: 0.2rem; }
+}
+
 @media (prefers-reduced-motion: reduce) {
   *, ::before, ::after { animation: none !important; transition: none !important; }
 }

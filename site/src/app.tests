@@ -185,13 +185,21 @@ fn misplaced(tab: BrowserTab, width: Int, height: Int) -> List<Text> {
 
 test "a phone held sideways shows all that's needed to play, with no scroll" {
   set_time_limit(120s)
-  (width, height) = each((844, 390), (667, 375))
+  (width, height) = each((844, 390), (667, 375), (667, 331), (568, 320))
   tab = open_saved(`{"free": {"seed": 1}}`)
   tab.set_reduced_motion(true)
   tab.resize(width, height)
   expect misplaced(tab, width, height) == []
-  play_cards(tab, "{first_line} {second_line}")
-  tab.click("Hint (3)")
+
+  // The first of these hints has a run of three, which makes the longest warning.
+  for (line, hint) in [(first_line, "Hint (3)"), (second_line, "Hint (2)")] {
+    play_cards(tab, line)
+    tab.click(hint)
+    expect tab.has_text(css(".advice"), "You can step out now.")
+    expect misplaced(tab, width, height) == []
+  }
+
+  pick(tab, "14")
   expect misplaced(tab, width, height) == []
   tab.click("Step out with 36")
   expect tab.is_visible("Next turn") and misplaced(tab, width, height) == []

@@ -99,3 +99,11 @@
   .pips i { width: 9px; height: 9px; }
   .outlook { min-height: 2.3em; font-size: 0.7rem; line-height: 1.15; }
 }
+
+@media (orientation: landscape) and (width < 62rem) and (height < 30rem) {
+  .queues { --unit: 10.6cqw; }
+  .counter { width: 28cqw; }
+  .count b { display: inline; font-size: 1.3rem; }
+  .pips { margin-block: 2px; }
+  .outlook { padding-inline: 0.4rem; }
+}

@@ -8,3 +8,8 @@ h2.tripped { color: var(--chalk-orange); }
 @keyframes appear {
   from { opacity: 0; scale: 0.92; }
 }
+
+@media (orientation: landscape) and (width < 62rem) and (height < 30rem) {
+  .result { gap: 0.45rem; font-size: 0.88rem; line-height: 1.25; }
+  h2 { font-size: 1.5rem; }
+}

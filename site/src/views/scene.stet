@@ -12,8 +12,9 @@ import ./confetti { Confetti }
 const ground = 305
 const hands_y = ground - hand_height
 
-// How far each side of the picture is from its middle.
-live half_width = if viewport.width < 680 { 290 } else { 450 }
+// How far each side of the picture is from its middle. It's narrow on a phone, held either way.
+live is_phone = viewport.width < 680 or (viewport.width < 992 and viewport.height < 480)
+live half_width = if @is_phone { 290 } else { 450 }
 live turner_x = @half_width - 62
 
 // How far the ends of the ropes are from the middle.

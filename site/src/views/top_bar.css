@@ -23,3 +23,9 @@ h1 img { width: 1.6em; height: 1.6em; }
   .modes { flex-wrap: wrap; order: 1; justify-content: space-between; gap: 0; width: 100%; }
   .modes .ghost { padding-inline: 0.25rem; }
 }
+
+@media (orientation: landscape) and (width < 62rem) and (height < 30rem) {
+  .top { flex-wrap: nowrap; gap: 0.5rem; height: 2.6rem; padding: 0; }
+  h1 { margin-right: 0; font-size: clamp(0.75rem, 2.2vw, 1.1rem); line-height: 1; }
+  .modes { flex: none; flex-wrap: nowrap; order: 0; gap: 0.25rem; width: auto; }
+}
