@@ -63,9 +63,10 @@ the browser's storage.
 - A hint's run is safe in the same way, and is as long as the counter says unless the rhyme ends
   sooner. A game starts with three hints, each one that's shown uses one up, and none comes back.
   A hint lasts until its line or its turn ends (game.stet).
-- A hint's words end with the warning exactly when you may step out and its run is shorter than four
-  beats. Whenever you may step out and haven't picked up a card, the advice says so, unless it's a
-  hint that finishes the next line (words.stet). The warning's figures are only tested.
+- A hint ends with "You can step out now." exactly when you may step out and its run is shorter than
+  four beats. Whenever you may step out and haven't picked up a card, the advice mentions it, unless
+  it's a hint that finishes the next line (words.stet). The rest of the warning, with its count of
+  beats and your pot, is only tested.
 - The counter, the hint and the steps that you may take are the same whatever is face down, still
   to be drawn or dealt for another turn (game.stet). So are the words of the advice and of a turn's
   result (words.stet).
