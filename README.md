@@ -45,6 +45,30 @@ The brief in SPEC.md is loose, and these rules fill it in.
 - If any part of what's saved can't be read, the page starts afresh without saying so, and that
   includes your best score and your book.
 
+### Looking back
+
+A finished turn can be looked back over, from its result or from the scorecard. There's a row for
+each jump and one for the trip or step out, which has the number of the beat that was next.
+
+- A **slip** is a card played when the safe beats were enough to finish the line, though no safe run
+  that finishes it begins with that move. It's judged by the hand and the face-up cards alone, so a
+  lucky draw doesn't excuse one. It's shown with the lowest card that was safe, to Dot before Moe.
+- The **verdict** on a trip names the last slip of its line, or else the pot and the counter at that
+  line's start. The verdict on stepping out says whether the next line was safe, if there was one.
+- The **par** is the highest score that any play of the deal reaches, with every card known.
+
+### Practice
+
+"Try from here" puts the turn back as it stood at that row, with the same hidden cards and draws.
+Hints are free, and nothing is scored or saved.
+
+- "Back to the game", a reload, "Today's game" and "Free play" each end it. "New game" is switched
+  off meanwhile, since it would change a real game.
+- The scorecard goes on showing the real game, and still opens its look backs. So you can read
+  "Show me how" again in the middle of a practice.
+- Neither midnight nor another tab interrupts a look back or a practice. If you come back to the tab
+  on a new day, a finished game waits until you've left them, and gives way then.
+
 ## What's proved
 
 These hold for all cards and moves. The claims are in site/src/rules/, words.stet and sound.stet,
