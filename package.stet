@@ -14,6 +14,10 @@ limits site
   only site/src/rules/ may use site/src/rules/game.Game.new, site/src/rules/dealer.deal
   only site/src/rules/ may use site/src/rules/queue.Queue.new
 
+  // Only the search for a par goes by the hidden cards.
+  only site/src/rules/sketch may use site/src/rules/queue.Queue.turned_up
+  only site/src/rules/ may use site/src/rules/sketch.might_survive, site/src/rules/par.best_run
+
   // No sound can go round the switch in sound.stet, or round the tests that listen.
   only site/src/speaker may use Media
   only site/src/sound may use site/src/speaker.Speaker.play

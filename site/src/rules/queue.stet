@@ -12,6 +12,9 @@ pub fn Queue.new(cards: [Card; queue_size]) -> Queue { Queue { cards } }
 // Every card from front to back, which only a claim can ask for.
 pub spec fn Queue.all_cards(self) -> [Card; queue_size] { @cards }
 
+// The same for working out a finished turn's par. package.stet keeps it from everything else.
+pub fn Queue.turned_up(self) -> [Card; queue_size] { @cards }
+
 pub fn Queue.face_up_cards(self) -> [Card; face_up] {
   claim result[..] == @cards[..3]
 
