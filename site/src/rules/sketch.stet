@@ -1,8 +1,10 @@
 // A quick way to rule out an order of sides, without choosing any cards. It plays every card that
 // might fit at once, so it only knows which numbers each leftover could be.
-import ./board { Board, Side, hand_size }
-import ./card { Card }
+import ./board { Board, Move, Side, Slot, hand_size }
+import ./card { Card, is_between }
 import ./queue { queue_size }
+
+part proofs/sketch
 
 // A set of numbers, with a bit for each.
 type Numbers = u32
@@ -28,7 +30,13 @@ type Sketch {
 }
 
 fn Sketch.new(board: Board) -> Sketch {
-  var sketch = Sketch { left: exactly(board.left.turned_up()), right: exactly(board.right.turned_up()) }
+  claim covers(result, board)
+
+  var sketch = Sketch {
+    left: exactly(board.left.turned_up()),
+    right: exactly(board.right.turned_up()),
+  }
+
   for card in board.hand { sketch.draw(card) }
   sketch
 }
@@ -45,6 +53,15 @@ fn Sketch.draw(edit self, card: Card) {
 
 // Returns false if no card could make this jump.
 fn Sketch.jump(edit self, side: Side, drawn: Card) -> Bool {
+  claim every board: Board {
+    every slot: Slot {
+      if covers(old self, board) and board.fits(slot) {
+        result and covers(self, board.after(Move { slot, side }, drawn))
+      }
+    }
+  }
+
+  proof every_jump_is_covered(self, side, drawn)
   gap = inside(@left[0] | @right[0])
   played = @held & gap
   @stuck &= ~gap
@@ -65,14 +82,31 @@ fn feed(edit queue: [Numbers; queue_size], played: Numbers) {
   queue[queue_size - 1] = played
 }
 
-// If this is false, every run that gives its cards to these sides trips. If it's true, one may not.
+// Whether some run gives its cards to just these sides without a trip.
+pub spec fn can_survive(board: Board, sides: [Side], draws: [Card]) -> Bool {
+  side = sides.first() else return true
+  drawn = draws.first() else return false
+  any slot: Slot {
+    board.fits(slot)
+      and can_survive(board.after(Move { slot, side }, drawn), sides[1..], draws[1..])
+  }
+}
+
+// It never rules out sides that would work, though it may let through some that wouldn't.
 pub fn might_survive(board: Board, sides: [Side], draws: [Card]) -> Bool {
   require sides.size <= draws.size
+  claim if can_survive(board, sides, draws) { result }
 
   var sketch = Sketch(board)
-  for beat, side in sides {
-    if not sketch.jump(side, draws[beat]) { return false }
+  sketch.jump_all(sides, draws)
+}
+
+fn Sketch.jump_all(edit self, sides: [Side], draws: [Card]) -> Bool {
+  require sides.size <= draws.size
+  claim every board: Board {
+    if covers(old self, board) and can_survive(board, sides, draws) { result }
   }
 
-  true
+  side = sides.first() else return true
+  @jump(side, draws[0]) and @jump_all(sides[1..], draws[1..])
 }
