@@ -58,6 +58,24 @@ pub fn safe_beats(board: Board) -> Int {
   longest_safe_run(board).size
 }
 
+// The length of the longest safe run that begins with this move, which is 0 if the card trips.
+pub fn safe_beats_from(seen: Sight, move: Move) -> Int {
+  claim result == 0 or any run: List<Move> {
+    is_safe_run(seen, run, none_played, 0, 0) and run.first() == move and run.size == result
+  }
+
+  claim every run: List<Move> {
+    if is_safe_run(seen, run, none_played, 0, 0) and run.first() == move { run.size <= result }
+  }
+
+  if not is_between(seen.hand[move.slot], seen.left[0], seen.right[0]) { return 0 }
+  var played = none_played
+  played[move.slot] = true
+  rest = if move.side == :left { search(seen, played, 1, 0) } else { search(seen, played, 0, 1) }
+  prove is_safe_run(seen, [move] + rest, none_played, 0, 0)
+  1 + rest.size
+}
+
 type Spent = Int where 0 <= it <= face_up
 
 // Tries every order of cards and sides, of which there are a few thousand at most.

@@ -28,8 +28,10 @@ pub type Turn {
   pub readonly stage: Stage = :skipping,
   // The cards to be drawn, one after each jump.
   stock: [Card; rhyme_beats],
+  // The board as it was before each jump.
+  earlier: List<Board> = [],
 }
-  claim @jumps.size <= rhyme_beats
+  claim @jumps.size <= rhyme_beats and @earlier.size == @jumps.size
   claim if @stage == :stepped_out { @jumps.size > 0 and @jumps.size % line_beats == 0 }
   claim if @stage is :tripped(_) { @jumps.size < rhyme_beats }
 
@@ -76,6 +78,27 @@ pub fn Turn.cards_given(self, side: Side) -> Int { @jumps.count(jump => jump.sid
 // The stock, for claims. No code outside this file can read it.
 pub spec fn Turn.draws(self) -> [Card; rhyme_beats] { @stock }
 
+// The turn as it was after this many jumps, before the player went on.
+pub fn Turn.as_it_stood(self, streak: Streak) -> Turn {
+  require streak <= @streak()
+  claim result.jumps == @jumps[..streak] and result.stage == :skipping and result.stock == @stock
+  claim if streak == @jumps.size and @stage == :skipping { result == self }
+
+  Turn {
+    board: if streak == @streak() { @board } else { @earlier[streak] },
+    jumps: @jumps[..streak],
+    stock: @stock,
+    earlier: @earlier[..streak],
+  }
+}
+
+// Whether each beat that's been reached still looks as it did.
+spec fn keeps_the_past(before: Turn, after: Turn) -> Bool {
+  before.jumps.size <= after.jumps.size and every streak: Streak {
+    if streak <= before.jumps.size { after.as_it_stood(streak) == before.as_it_stood(streak) }
+  }
+}
+
 pub fn Turn.jump(edit self, move: Move) {
   spec before = old self
   spec played = before.board.hand[move.slot]
@@ -100,9 +123,12 @@ pub fn Turn.jump(edit self, move: Move) {
       == if side == move.side { @jumps.size - before.jumps.size } else { 0 }
   }
 
+  claim keeps_the_past(before, self)
+
   if not @can_jump() { return }
   card = @board.hand[move.slot]
   if @board.fits(move.slot) {
+    @earlier.push(@board)
     @board = @board.after(move, @stock[@streak()])
     @jumps.push(Jump { card, side: move.side })
   } else if @board.any_card_fits() {
@@ -131,6 +157,8 @@ pub fn Turn.step_out(edit self) {
   } else {
     identical(self, before)
   }
+
+  claim keeps_the_past(before, self)
 
   if @can_step_out() { @stage = :stepped_out }
 }

@@ -1,0 +1,110 @@
+import random
+import ./board { Move, Side }
+import ./lookahead { longest_safe_run }
+import ./turn { Jump }
+
+const first_of_march = 20878
+
+// "4>" gives a 4 to Moe, and "<13" gives a 13 to Dot.
+pub fn played(seed: Int, moves: Str) -> Game {
+  var game = Game(seed)
+  for word in moves.words() {
+    if word == "out" {
+      game.apply(:step_out)
+    } else if word == "next" {
+      game.apply(:next_turn)
+    } else {
+      card = word.replace("<", "").replace(">", "").to_int() else panic("{word} isn't a move")
+      slot = game.turn().board.hand.find(card) else panic("there's no {card} in the hand")
+      game.apply(:jump(Move { slot, side: if word.starts_with("<") { :left } else { :right } }))
+    }
+  }
+
+  game
+}
+
+pub fn last_look_back(game: Game) -> LookBack {
+  LookBack.of(game, game.current) else panic("the turn isn't over")
+}
+
+fn verdict_after(seed: Int, moves: Str) -> Verdict { last_look_back(played(seed, moves)).verdict() }
+
+test "only a finished turn has a look back" {
+  game = played(first_of_march, "<17 next 10>")
+  expect [0, 1, 2].map(index => LookBack.of(game, index) is not none) == [true, false, false]
+}
+
+test verdict_after {
+  first_of_march, "<17"                                    => :lost_safe_line(1)
+  first_of_march, "<17 next 10> 2> 4> 5>"                  => :lost_safe_line(2)
+  first_of_march, "4> 12> 17> 5> 2>"                       => :gambled(10, 3)
+  first_of_march, "4> 12> 17> 5> 15> 3> 3> <13 <14 <14 2>" => :gambled(36, 2)
+  first_of_march, "4> 12> 17> 5> out"                      => :next_line_unsafe
+  first_of_march + 1, "<7 <3 7> 10> out"                   => :next_line_safe(36)
+}
+
+test "a gamble that came good can still be thrown away by a slip" {
+  expect verdict_after(first_of_march, "4> 12> 17> 5> 15> 3> 3> 2>") == :lost_safe_line(8)
+}
+
+// A slow model of a safe run, which throws each card away as it's used.
+fn can_last(beats: Int, left: [Int], right: [Int], hand: [Int]) -> Bool {
+  beats == 0
+    or hand.any(card => Side.all.any(side => lasts_after(card, side, beats, left, right, hand)))
+}
+
+fn lasts_after(card: Int, side: Side, beats: Int, left: [Int], right: [Int], hand: [Int]) -> Bool {
+  if left.is_empty() or right.is_empty() or (card - left[0]) * (card - right[0]) >= 0 {
+    return false
+  }
+
+  at = hand.find(card) else return false
+  others = hand[..at] + hand[at + 1..]
+  match side {
+    :left => can_last(beats - 1, left[1..], right, others)
+    :right => can_last(beats - 1, left, right[1..], others)
+  }
+}
+
+fn model_slip(turn: Turn, move: Move) -> Jump? {
+  seen = turn.board.sight()
+  (left, right) = (seen.left.map(card => Int(card)), seen.right.map(card => Int(card)))
+  (hand, beats) = (seen.hand.map(card => Int(card)), 4 - turn.streak() % 4)
+  if lasts_after(hand[move.slot], move.side, beats, left, right, hand) { return none }
+  for card in hand.sorted() {
+    for side in [Side.left, :right] {
+      if lasts_after(card, side, beats, left, right, hand) { return Jump { card, side } }
+    }
+  }
+
+  none
+}
+
+test "the rows are the turn as it was played, and have a model's slips" (seed: u32) {
+  var game = Game(seed), rng = random.new(seed)
+  var stood = List<Turn>(), slips = List<Jump?>()
+  while not game.turn().is_over() {
+    turn = game.turn()
+    stood.push(turn)
+    if turn.can_step_out() and (not turn.can_jump() or rng.chance(0.2)) {
+      slips.push(none)
+      game.apply(:step_out)
+      continue
+    }
+
+    var move = Move { slot: rng.below(5), side: Side.all[rng.below(2)] }
+    if longest_safe_run(turn.board).first() is some(safe) and rng.chance(0.8) { move = safe }
+    slips.push(model_slip(turn, move))
+    game.apply(:jump(move))
+  }
+
+  look_back = last_look_back(game)
+  expect look_back.rows().map(row => row.missed) == slips
+  for streak, row in look_back.rows() {
+    expect look_back.turn.as_it_stood(streak) == stood[streak]
+    expect row.seen == stood[streak].board.sight()
+  }
+
+  // Nobody is told that they gambled on a line that was safe.
+  if look_back.verdict() is :gambled(pot, beats) { expect pot > 0 and beats < 4 }
+}
