@@ -14,8 +14,9 @@ limits site
   only site/src/rules/ may use site/src/rules/game.Game.new, site/src/rules/dealer.deal
   only site/src/rules/ may use site/src/rules/queue.Queue.new
 
-  // Only the search for a par goes by the hidden cards.
+  // Only the search for a finished turn's par goes by the hidden cards.
   only site/src/rules/sketch may use site/src/rules/queue.Queue.turned_up
+  only site/src/rules/look_back may use site/src/rules/turn.Turn.turned_up_stock
   only site/src/rules/ may use site/src/rules/sketch.might_survive, site/src/rules/par.best_run
 
   // No sound can go round the switch in sound.stet, or round the tests that listen.

@@ -1,8 +1,10 @@
 // A finished turn, gone over beat by beat.
+import ./board { Move }
 import ./game { Game, TurnIndex }
-import ./lookahead { safe_beats }
+import ./lookahead { safe_beats, survives }
+import ./par
 import ./rhymes { Rhyme }
-import ./turn { Streak, Turn }
+import ./turn { Jump, Streak, Turn }
 import ./verdict { Deed, Row, Verdict, missed_move, verdict_on }
 
 // It has its own copy of the turn, so nothing that happens to the game can change it.
@@ -62,6 +64,45 @@ fn LookBack.row(self, streak: Streak) -> Row {
 }
 
 pub fn LookBack.verdict(self) -> Verdict { verdict_on(@rows()) }
+
+// The highest score that the deal allows, and jumps that reach it.
+pub data Par { score: Int, jumps: List<Jump> }
+
+pub fn LookBack.par(self) -> Par {
+  spec dealt = @turn.as_it_stood(0)
+  claim any run: List<Move> {
+    played_out(dealt, run).jumps == result.jumps and played_out(dealt, run).score() == result.score
+  }
+
+  claim every run: List<Move> { played_out(dealt, run).score() <= result.score }
+
+  start = @turn.as_it_stood(0)
+  best = played_out(start, par.best_run(start.board, start.turned_up_stock()))
+  Par { score: best.score(), jumps: best.jumps }
+}
+
+// The turn after playing these moves, and then stepping out if that's allowed.
+fn played_out(turn: Turn, run: [Move]) -> Turn {
+  spec draws = turn.draws()[turn.jumps.size..]
+  spec jumped = run[..min(run.size, draws.size)]
+  claim if turn.stage != :skipping {
+    result == turn
+  } else if survives(turn.board, jumped, draws) {
+    result.jumps.size == turn.jumps.size + jumped.size
+      and (result.stage == :stepped_out) == (result.jumps.size is 4 | 8 | 12 | 16)
+  } else {
+    result.stage is :tripped(_)
+  }
+
+  var next = turn
+  if run.first() is some(move) {
+    next.jump(move)
+    return played_out(next, run[1..])
+  }
+
+  next.step_out()
+  next
+}
 
 // Two turns that looked the same at every beat are judged the same, whatever was hidden.
 pub proof fn hidden_cards_change_no_judgment(one: LookBack, other: LookBack) {

@@ -47,6 +47,48 @@ test "a gamble that came good can still be thrown away by a slip" {
   expect verdict_after(first_of_march, "4> 12> 17> 5> 15> 3> 3> 2>") == :lost_safe_line(8)
 }
 
+// The third turn of a game in which each turn trips as soon as it can.
+fn third_turn(seed: Int) -> LookBack {
+  var game = Game(seed)
+  while not game.is_over() {
+    game.apply(
+      if game.turn().is_over() { :next_turn } else { :jump(Move { slot: 0, side: :left }) }
+    )
+  }
+
+  last_look_back(game)
+}
+
+test "the par is the deal's, however the turn was played" {
+  for moves in ["<17", "4> 12> 17> 5> out", "4> 12> 17> 5> 15> 3> 3> <13 <14 <14 2>"] {
+    expect last_look_back(played(first_of_march, moves)).par().score == 78
+  }
+
+  expect last_look_back(played(first_of_march, "<17 next 10> 19>")).par().score == 36
+}
+
+// These are 2 June and 14 August 2027.
+test "the par is found on days when trying every run would take too long" {
+  expect [20971, 21044].map(day => third_turn(day).par().score) == [136, 78]
+}
+
+// A player goes by the numbers, and may pick either card of a pair.
+test "playing the par's jumps by their numbers scores the par" (seed: u32, takes_last: [Bool; 16]) {
+  look_back = third_turn(seed)
+  best = look_back.par()
+  var turn = look_back.turn.as_it_stood(0)
+  for beat, jump in best.jumps {
+    slots = [0, 1, 2, 3, 4].filter(slot => turn.board.hand[slot] == jump.card)
+    turn.jump(Move {
+      slot: slots[if takes_last[beat] { slots.size - 1 } else { 0 }],
+      side: jump.side,
+    })
+  }
+
+  turn.step_out()
+  expect turn.score() == best.score and best.score >= 10
+}
+
 // A slow model of a safe run, which throws each card away as it's used.
 fn can_last(beats: Int, left: [Int], right: [Int], hand: [Int]) -> Bool {
   beats == 0

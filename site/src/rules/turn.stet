@@ -78,6 +78,9 @@ pub fn Turn.cards_given(self, side: Side) -> Int { @jumps.count(jump => jump.sid
 // The stock, for claims. No code outside this file can read it.
 pub spec fn Turn.draws(self) -> [Card; rhyme_beats] { @stock }
 
+// The same for working out a finished turn's par. package.stet keeps it from everything else.
+pub fn Turn.turned_up_stock(self) -> [Card; rhyme_beats] { @stock }
+
 // The turn as it was after this many jumps, before the player went on.
 pub fn Turn.as_it_stood(self, streak: Streak) -> Turn {
   require streak <= @streak()
@@ -128,8 +131,9 @@ pub fn Turn.jump(edit self, move: Move) {
   if not @can_jump() { return }
   card = @board.hand[move.slot]
   if @board.fits(move.slot) {
+    drawn = @stock[@streak()]
     @earlier.push(@board)
-    @board = @board.after(move, @stock[@streak()])
+    @board = @board.after(move, drawn)
     @jumps.push(Jump { card, side: move.side })
   } else if @board.any_card_fits() {
     @stage = :tripped(card)

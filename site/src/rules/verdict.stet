@@ -82,13 +82,14 @@ pub fn verdict_on(rows: [Row]) -> Verdict {
   spec jumps = rows.size - 1
   spec start = jumps / 4 * 4
   claim if rows[jumps].deed == :stepped_out {
-    result == if jumps == 16 {
-      Verdict.finished_rhyme
-    } else if rows[jumps].safe_beats >= 4 {
-      Verdict.next_line_safe(pot_after(start + 4))
-    } else {
-      Verdict.next_line_unsafe
-    }
+    result
+      == if jumps == 16 {
+        Verdict.finished_rhyme
+      } else if rows[jumps].safe_beats >= 4 {
+        Verdict.next_line_safe(pot_after(start + 4))
+      } else {
+        Verdict.next_line_unsafe
+      }
   } else if result is :lost_safe_line(beat) {
     start < beat <= rows.size
       and rows[beat - 1].missed is not none
