@@ -5,6 +5,7 @@ import ./keys
 import ./play
 import ./speaker { BrowserSpeaker, Speaker }
 import ./views/controls { Controls }
+import ./views/look_back { LookBackDialog }
 import ./views/queues { Queues }
 import ./views/result { TurnResult }
 import ./views/rhyme_sheet { RhymeSheet }
@@ -24,6 +25,7 @@ view Page() {
         <RhymeSheet/>
       </main>
     </tabs.Panel>
+    if play.look_back is some(look_back) { <LookBackDialog look_back={look_back}/> }
     <dialog.ConfirmDialog/>
     <toasts.ToastList/>
   </div>

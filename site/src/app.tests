@@ -220,6 +220,7 @@ test "every screen of a whole game stays in view, on sideways phones of each siz
     expect misplaced(tab, width, height) == []
   }
 
+  expect tab.is_visible("Look back")
   for part in ["html", ".top", "[role=tablist]", ".scorecard", ".sheet"] {
     expect not tab.overflows_horizontally(css(part))
   }

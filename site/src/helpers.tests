@@ -42,6 +42,12 @@ pub fn play_cards(tab: BrowserTab, moves: Str) {
 pub fn hand(tab: BrowserTab) -> List<Text> { tab.texts(css(".hand b")) }
 pub fn text_of(tab: BrowserTab, selector: Str) -> Text { tab.texts(css(selector)).join(" | ") }
 
+// A row of the look back that's open: its beat, the ropes, the hand, the safe beats and the deed.
+pub fn beat_row(tab: BrowserTab, beat: Int) -> Text {
+  row = ".beats tbody tr:nth-child({beat})"
+  text_of(tab, "{row} td:nth-child(-n+5), {row} .did, {row} .slip")
+}
+
 // Scores 36, trips on the second beat, and then scores 10.
 pub fn play_whole_game(tab: BrowserTab) {
   play_cards(tab, "{first_line} {second_line}")

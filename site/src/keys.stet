@@ -21,7 +21,7 @@ const commands: List<Command<Action>> = [
 var listener = shortcuts.Listener()
 
 pub fn press(event: KeyEvent) {
-  if event.repeat { return }
+  if event.repeat or play.look_back is not none { return }
   action = @listener.press(event, commands) else return
   match action {
     :pick(position) => {

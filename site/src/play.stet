@@ -4,7 +4,8 @@ import locale
 import storage
 import time
 import ./rules/board { Move, Side, Slot }
-import ./rules/game { Step }
+import ./rules/game { Step, TurnIndex }
+import ./rules/look_back { LookBack }
 import ./rules/lookahead
 import ./rules/progress { Choice, Progress, SavedGame }
 import ./sound
@@ -17,6 +18,9 @@ var opened_on = today()
 
 // The card that's been picked up, and is waiting for a side.
 pub var chosen: Slot? = none
+
+// The finished turn that's being looked back over.
+pub var look_back: LookBack? = none
 
 live kept = storage.slot("progress", Progress(@first_free_seed), on.outside_change: @chosen = none)
 
@@ -106,6 +110,9 @@ pub fn swipe(slot: Slot, side: Side) {
 pub fn step_out() { take_step(:step_out) }
 pub fn ask_for_hint() { take_step(:hint) }
 pub fn next_turn() { take_step(:next_turn) }
+
+pub fn open_look_back(index: TurnIndex) { @look_back = LookBack.of(@game, index) }
+pub fn close_look_back() { @look_back = none }
 
 // A card has to be played even if none fits, and then it makes no difference which.
 pub fn tumble() {

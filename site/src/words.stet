@@ -1,7 +1,8 @@
 // What the page says about the state of play.
 import ./rules/board { Board, Move, Side, Slot }
 import ./rules/rhymes { Rhyme }
-import ./rules/turn { Turn, line_beats, pot_after, rhyme_beats }
+import ./rules/turn { Jump, Turn, line_beats, pot_after, rhyme_beats }
+import ./rules/verdict { Deed, Verdict }
 
 pub table turner_name(side: Side) -> Str {
   :left  => "Dot"
@@ -114,6 +115,27 @@ pub proof fn hidden_cards_change_no_words(
 
   claim advice(one, chosen, safe_beats, hint) == advice(other, chosen, safe_beats, hint)
   claim turn_detail(one) == turn_detail(other)
+}
+
+pub fn jump(jump: Jump) -> Text { "{jump.card} to {turner_name(jump.side)}" }
+
+pub fn deed(deed: Deed) -> Text {
+  match deed {
+    :jumped(made) => jump(made)
+    :tripped(some(card)) => "Tripped on {card}"
+    :tripped(none) => "Tripped, as nothing fitted"
+    :stepped_out => "Stepped out"
+  }
+}
+
+pub fn verdict(verdict: Verdict) -> Text {
+  match verdict {
+    :lost_safe_line(beat) => "Beat {beat} lost a safe line."
+    :gambled(pot, safe) => "You gambled your {pot} on {safe.with_noun("safe beat", "safe beats")}."
+    :finished_rhyme => "You finished the rhyme."
+    :next_line_safe(worth) => "The next line was safe, and worth {worth}."
+    :next_line_unsafe => "The next line wasn't safe."
+  }
 }
 
 pub table rank(total: Int) -> Str {

@@ -64,3 +64,6 @@ test "a hint leaves a player in the middle of a line only after a warning" (seed
     game.apply(:jump(run[0]))
   }
 }
+
+expect verdict(:gambled(10, 1)) == "You gambled your 10 on 1 safe beat."
+expect verdict(:gambled(78, 0)) == "You gambled your 78 on 0 safe beats."

@@ -10,7 +10,10 @@ pub view TurnResult() {
     } else {
       <h2 class.tripped={play.turn.stage is :tripped(_)}>{words.turn_headline(play.turn)}</h2>
       <p class="detail">{words.turn_detail(play.turn)}</p>
-      <button class="chunky gold" autofocus on.click={play.next_turn()}>"Next turn"</button>
+      <div class="buttons">
+        <button class="chunky gold" autofocus on.click={play.next_turn()}>"Next turn"</button>
+        <LookBackButton/>
+      </div>
     }
   </div>
 }
@@ -31,7 +34,12 @@ view GameResult() {
         "Play again"
       </button>
     }
+    <LookBackButton/>
     <button class="chunky" on.click={share.copy_result()}>"Copy result"</button>
   </div>
   if play.mode == :daily { <p class="detail">"There's a new game every day."</p> }
+}
+
+view LookBackButton() {
+  <button class="chunky" on.click={play.open_look_back(play.game.current)}>"Look back"</button>
 }

@@ -11,11 +11,19 @@
   text-align: center;
 }
 
-.scorecard > div { display: block; min-height: 5.4rem; padding: 0.5rem 0; border-radius: 14px; }
+.scorecard > div { position: relative; display: block; min-height: 5.4rem; padding: 0.5rem 0; border-radius: 14px; }
 dt, small { color: inherit; font-size: 0.75rem; }
 dd { margin: 0; }
 b, small { display: block; }
 b { font-size: 1.75rem; line-height: 1.2; }
+
+/* The button that looks back covers the whole of its turn's box. */
+.scorecard > div:has(button) { background: #f7f0df; }
+.scorecard > div:has(button:hover) { background: #efe0bd; }
+.scorecard > div:has(button:focus-visible) { outline: 2px solid var(--ink); }
+button { position: static; display: inline-flex; align-items: center; gap: 0.2em; outline: none; font: inherit; text-decoration: underline; white-space: nowrap; cursor: pointer; }
+button::after { content: ""; position: absolute; inset: 0; }
+button :global(svg) { width: 1em; height: 1em; }
 
 .current { background: var(--you); }
 .total { background: var(--tarmac); color: var(--chalk); }

@@ -1,4 +1,5 @@
 // What each turn has scored, and what's at stake in this one.
+import icons { Icon }
 import ../play
 import ../rules/game { turns_in_game }
 import ../rules/turn { Turn }
@@ -7,7 +8,20 @@ pub view Scorecard() {
   <dl class="scorecard" aria-label="Scores">
     for index in 0..turns_in_game {
       <div class.current={index == play.game.current and not play.turn.is_over()}>
-        <dt>"Turn {index + 1}"</dt>
+        <dt>
+          if play.game.turns_so_far().get(index) is some(turn) and turn.is_over() {
+            <button
+              class="plain"
+              aria-label="Look back at turn {index + 1}"
+              title="Look back"
+              on.click={play.open_look_back(index)}
+            >
+              "Turn {index + 1}"<Icon name={icons.history}/>
+            </button>
+          } else {
+            "Turn {index + 1}"
+          }
+        </dt>
         if play.game.turns_so_far().get(index) is some(turn) {
           <TurnScore turn={turn}/>
         } else {

@@ -1,0 +1,40 @@
+.look-back { width: min(52rem, 100vw - 1rem); max-width: none; }
+header { display: flex; flex-wrap: nowrap; align-items: center; justify-content: space-between; margin: 0; }
+header button { margin: 0; }
+header h2 { margin: 0; color: var(--soft-ink); font-size: 1rem; }
+p { margin: 0; }
+.verdict { font-size: 1.4rem; font-weight: 800; line-height: 1.2; }
+
+.mini { display: inline-grid; place-items: center; width: 1.7rem; height: 2rem; border: 2px solid transparent; border-radius: 5px; background: #e6e2d8; color: var(--soft-ink); font-size: 0.85rem; }
+.mini.left { background: var(--dot); color: white; }
+.mini.right { background: var(--moe); color: white; }
+.mini.fits { border-color: var(--you); background: white; color: var(--ink); }
+.cards { display: flex; gap: 2px; }
+
+.did { font-weight: 700; }
+.slip { display: flex; align-items: center; gap: 0.3rem; color: #8a3500; font-weight: 700; }
+
+.beats { margin-top: 0.75rem; background: none; --row-background: var(--paper); }
+.beats :global(th), .beats :global(td) { padding: 0.3rem 0.5rem; box-shadow: none; white-space: normal; }
+.beats :global(th) { background: var(--paper); }
+.beats :global(tr:has(.slip)) { --row-background: #ffe8d2; }
+.beats :global(tr:has(.slip) > :first-child) { box-shadow: inset 4px 0 #8a3500; }
+
+/* A heavier rule ends each line of the rhyme. */
+.beats :global(tbody tr:nth-child(4n) > *) { border-bottom: 2px solid var(--soft-ink); }
+
+/* On a phone, what the player did goes under the cards. */
+@media (width < 46rem) {
+  .look-back { padding: 0.6rem; }
+  .verdict { font-size: 1.15rem; }
+  .mini { width: min(1.7rem, 7.6vw); font-size: min(0.85rem, 3.8vw); }
+  .beats :global(:is(table, thead, tbody)) { display: block; }
+  .beats :global(tr) { display: grid; grid-template-columns: 2rem 1fr 1fr 4.6fr 1.3fr; align-items: center; padding: 0.35rem 0.2rem 0.35rem 0.5rem; border-bottom: 1px solid #e6e2d8; background: var(--row-background); }
+  .beats :global(tr:has(.slip)) { box-shadow: inset 4px 0 #8a3500; }
+  .beats :global(tbody tr:nth-child(4n)) { border-bottom: 2px solid var(--soft-ink); }
+  .beats :global(table tr:nth-child(n) > :nth-child(n)) { display: block; height: auto; padding: 0; border: 0; box-shadow: none; }
+  .beats :global(table tr > :nth-child(5)) { text-align: center; }
+  .beats :global(table tr > :nth-child(6)) { grid-column: 2 / -1; }
+  .beats :global(th) { font-size: 0.7rem; line-height: 1.1; }
+  .beats :global(th:nth-child(6)) { position: absolute; clip-path: inset(50%); }
+}
