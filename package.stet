@@ -12,15 +12,15 @@ limits site
 
   // So would one that dealt from the seed again, or compared a queue with its own guesses.
   only site/src/rules/ may use site/src/rules/game.Game.new, site/src/rules/dealer.deal
-  only site/src/rules/ may use site/src/rules/queue.Queue.new
+  only site/src/rules/ may use site/src/rules/queue.Queue.new, site/src/rules/par.Deal.turn
 
   // Only the search for a finished turn's par goes by the hidden cards.
-  only site/src/rules/sketch may use site/src/rules/queue.Queue.turned_up
+  only site/src/rules/look_back, site/src/rules/sketch may use site/src/rules/queue.Queue.turned_up
   only site/src/rules/look_back may use site/src/rules/turn.Turn.turned_up_stock
-  only site/src/rules/ may use site/src/rules/sketch.might_survive, site/src/rules/par.best_run
+  only site/src/rules/par may use site/src/rules/sketch.might_survive
 
   // No sound can go round the switch in sound.stet, or round the tests that listen.
-  only site/src/speaker may use Media
+  only site/src/speaker may use browser.Media
   only site/src/sound may use site/src/speaker.Speaker.play
 
 ui site/

@@ -1,3 +1,4 @@
+import site
 import widgets/dialog
 import widgets/tabs
 import widgets/toasts
@@ -12,6 +13,8 @@ import ./views/rhyme_sheet { RhymeSheet }
 import ./views/scene { Scene }
 import ./views/scorecard { Scorecard }
 import ./views/top_bar { TopBar }
+
+const config = site.Config { wasm: ["site/src/fast_par"] }
 
 with Speaker = BrowserSpeaker {}
 

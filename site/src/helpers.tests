@@ -4,7 +4,7 @@
 //   1      2 12 6 11 11    9 20 18 6 17    2 4 12 13 17    5 2 3 15 19 3 14 14 6 8 19 7
 //   2      1 5 9 16 8      16 18 10 4 9    2 4 5 10 13     19 10 6 16 17 8 17 3
 //   3      15 10 1 4 11    7 9 8 13 12     3 8 9 13 19     18 15 2 4 11 12 4 7
-import test_tabs { BrowserTab, css, open_blank_tab }
+import test_tabs { BrowserTab, becomes_true, css, open_blank_tab }
 
 // "4>" gives a 4 to Moe on the right, and "<13" gives a 13 to Dot on the left.
 pub const first_line = "4> 12> 17> 5>"
@@ -46,6 +46,22 @@ pub fn text_of(tab: BrowserTab, selector: Str) -> Text { tab.texts(css(selector)
 pub fn beat_row(tab: BrowserTab, beat: Int) -> Text {
   row = ".beats tbody tr:nth-child({beat})"
   text_of(tab, "{row} td:nth-child(-n+5), {row} .did, {row} .slip")
+}
+
+// Waits for the par of the look back that's open, for the two seconds that it may take.
+pub fn par_line(tab: BrowserTab) -> Text {
+  expect becomes_true(2s, () => tab.is_visible("Show me how"))
+  text_of(tab, ".par")
+}
+
+// The moves of "Show me how", as `play_cards` takes them.
+pub fn shown_moves(tab: BrowserTab) -> Text {
+  tab.click("Show me how")
+  tab.texts(css(".how li")).map(words => match words.cut_text(" to ") {
+    (card, some("Dot")) => "<{card}"
+    (card, some("Moe")) => "{card}>"
+    else => panic("{words} isn't a move")
+  }).join(" ")
 }
 
 // Scores 36, trips on the second beat, and then scores 10.

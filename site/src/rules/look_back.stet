@@ -1,10 +1,9 @@
 // A finished turn, gone over beat by beat.
-import ./board { Move }
 import ./game { Game, TurnIndex }
-import ./lookahead { safe_beats, survives }
-import ./par
+import ./lookahead { safe_beats }
+import ./par { Deal }
 import ./rhymes { Rhyme }
-import ./turn { Jump, Streak, Turn }
+import ./turn { Streak, Turn }
 import ./verdict { Deed, Row, Verdict, missed_move, verdict_on }
 
 // It has its own copy of the turn, so nothing that happens to the game can change it.
@@ -65,43 +64,17 @@ fn LookBack.row(self, streak: Streak) -> Row {
 
 pub fn LookBack.verdict(self) -> Verdict { verdict_on(@rows()) }
 
-// The highest score that the deal allows, and jumps that reach it.
-pub data Par { score: Int, jumps: List<Jump> }
+// The turn is over, so there's no harm in turning up its cards.
+pub fn LookBack.deal(self) -> Deal {
+  claim result.turn() == @turn.as_it_stood(0)
 
-pub fn LookBack.par(self) -> Par {
-  spec dealt = @turn.as_it_stood(0)
-  claim any run: List<Move> {
-    played_out(dealt, run).jumps == result.jumps and played_out(dealt, run).score() == result.score
+  board = @turn.as_it_stood(0).board
+  Deal {
+    left: board.left.turned_up(),
+    right: board.right.turned_up(),
+    hand: board.hand,
+    draws: @turn.turned_up_stock(),
   }
-
-  claim every run: List<Move> { played_out(dealt, run).score() <= result.score }
-
-  start = @turn.as_it_stood(0)
-  best = played_out(start, par.best_run(start.board, start.turned_up_stock()))
-  Par { score: best.score(), jumps: best.jumps }
-}
-
-// The turn after playing these moves, and then stepping out if that's allowed.
-fn played_out(turn: Turn, run: [Move]) -> Turn {
-  spec draws = turn.draws()[turn.jumps.size..]
-  spec jumped = run[..min(run.size, draws.size)]
-  claim if turn.stage != :skipping {
-    result == turn
-  } else if survives(turn.board, jumped, draws) {
-    result.jumps.size == turn.jumps.size + jumped.size
-      and (result.stage == :stepped_out) == (result.jumps.size is 4 | 8 | 12 | 16)
-  } else {
-    result.stage is :tripped(_)
-  }
-
-  var next = turn
-  if run.first() is some(move) {
-    next.jump(move)
-    return played_out(next, run[1..])
-  }
-
-  next.step_out()
-  next
 }
 
 // Two turns that looked the same at every beat are judged the same, whatever was hidden.

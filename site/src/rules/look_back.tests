@@ -61,21 +61,21 @@ fn third_turn(seed: Int) -> LookBack {
 
 test "the par is the deal's, however the turn was played" {
   for moves in ["<17", "4> 12> 17> 5> out", "4> 12> 17> 5> 15> 3> 3> <13 <14 <14 2>"] {
-    expect last_look_back(played(first_of_march, moves)).par().score == 78
+    expect last_look_back(played(first_of_march, moves)).deal().par().score == 78
   }
 
-  expect last_look_back(played(first_of_march, "<17 next 10> 19>")).par().score == 36
+  expect last_look_back(played(first_of_march, "<17 next 10> 19>")).deal().par().score == 36
 }
 
 // These are 2 June and 14 August 2027.
 test "the par is found on days when trying every run would take too long" {
-  expect [20971, 21044].map(day => third_turn(day).par().score) == [136, 78]
+  expect [20971, 21044].map(day => third_turn(day).deal().par().score) == [136, 78]
 }
 
 // A player goes by the numbers, and may pick either card of a pair.
 test "playing the par's jumps by their numbers scores the par" (seed: u32, takes_last: [Bool; 16]) {
   look_back = third_turn(seed)
-  best = look_back.par()
+  best = look_back.deal().par()
   var turn = look_back.turn.as_it_stood(0)
   for beat, jump in best.jumps {
     slots = [0, 1, 2, 3, 4].filter(slot => turn.board.hand[slot] == jump.card)

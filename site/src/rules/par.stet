@@ -1,16 +1,68 @@
-// The par: the most whole lines that any play of a deal can jump, with every card known.
+// The par: the highest score that any play of a deal reaches, with every card known.
 //
 // Trying every run takes many millions of steps on some deals. So this chooses the sides first, a
 // line at a time, and looks for cards only where a sketch can't rule those sides out.
 import ./board { Board, Move, Side, Slot, hand_size }
 import ./card { Card }
 import ./lookahead { survives }
+import ./queue { Queue, queue_size }
 import ./sketch { can_survive, might_survive }
-import ./turn { line_beats, rhyme_beats }
+import ./turn { Jump, Turn, line_beats, rhyme_beats }
 
 part proofs/par
 
-pub fn best_run(board: Board, draws: [Card; rhyme_beats]) -> List<Move> {
+// Every card of a turn, as plain data that can be passed to Wasm.
+pub data Deal {
+  left: [Card; queue_size],
+  right: [Card; queue_size],
+  hand: [Card; hand_size],
+  draws: [Card; rhyme_beats],
+}
+
+pub fn Deal.turn(self) -> Turn {
+  Turn(Board { left: Queue(@left), right: Queue(@right), hand: @hand }, @draws)
+}
+
+// The highest score that the deal allows, and jumps that reach it.
+pub data Par { score: Int, jumps: List<Jump> }
+
+pub fn Deal.par(self) -> Par {
+  spec dealt = @turn()
+  claim any run: List<Move> {
+    played_out(dealt, run).jumps == result.jumps and played_out(dealt, run).score() == result.score
+  }
+
+  claim every run: List<Move> { played_out(dealt, run).score() <= result.score }
+
+  start = @turn()
+  best = played_out(start, best_run(start.board, @draws))
+  Par { score: best.score(), jumps: best.jumps }
+}
+
+// The turn after playing these moves, and then stepping out if that's allowed.
+fn played_out(turn: Turn, run: [Move]) -> Turn {
+  spec draws = turn.draws()[turn.jumps.size..]
+  spec jumped = run[..min(run.size, draws.size)]
+  claim if turn.stage != :skipping {
+    result == turn
+  } else if survives(turn.board, jumped, draws) {
+    result.jumps.size == turn.jumps.size + jumped.size
+      and (result.stage == :stepped_out) == (result.jumps.size is 4 | 8 | 12 | 16)
+  } else {
+    result.stage is :tripped(_)
+  }
+
+  var next = turn
+  if run.first() is some(move) {
+    next.jump(move)
+    return played_out(next, run[1..])
+  }
+
+  next.step_out()
+  next
+}
+
+fn best_run(board: Board, draws: [Card; rhyme_beats]) -> List<Move> {
   claim survives(board, result, draws) and result.size % 4 == 0 and result.size <= 16
   claim every run: List<Move> {
     if survives(board, run, draws) and run.size % 4 == 0 { run.size <= result.size }

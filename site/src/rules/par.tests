@@ -1,5 +1,3 @@
-import ./queue { Queue }
-
 fn jumps_without_a_trip(start: Board, run: [Move], draws: [Card]) -> Bool {
   var board = start
   for beat, move in run {

@@ -5,6 +5,17 @@ header h2 { margin: 0; color: var(--soft-ink); font-size: 1rem; }
 p { margin: 0; }
 .verdict { font-size: 1.4rem; font-weight: 800; line-height: 1.2; }
 
+.par { margin-top: 0.4rem; }
+
+details { margin: 0; padding: 0; border: 0; }
+summary { width: fit-content; gap: 0.5rem; padding-block: 0.4rem; color: var(--moe); font-weight: 700; }
+
+/* Each line of the rhyme has a row. */
+.how { display: grid; grid-template-columns: repeat(4, minmax(0, 7rem)); gap: 3px; margin: 0 0 0.3rem; padding: 0; list-style: none; }
+.how li { margin: 0; padding-block: 0.25rem; border-radius: 6px; color: white; font-size: min(0.9rem, 3.6vw); font-weight: 700; text-align: center; }
+.how .left { background: var(--dot); }
+.how .right { background: var(--moe); }
+
 .mini { display: inline-grid; place-items: center; width: 1.7rem; height: 2rem; border: 2px solid transparent; border-radius: 5px; background: #e6e2d8; color: var(--soft-ink); font-size: 0.85rem; }
 .mini.left { background: var(--dot); color: white; }
 .mini.right { background: var(--moe); color: white; }

@@ -1,11 +1,14 @@
 // A finished turn, with a verdict and then a row for each beat.
 import fields
 import icons { Icon }
+import worker
 import extra/data_table
 import widgets/dialog
+import ../fast_par
 import ../play
 import ../rules/card { is_between }
 import ../rules/look_back { LookBack }
+import ../rules/par { Par }
 import ../rules/verdict { Row }
 import ../words
 
@@ -18,8 +21,35 @@ pub view LookBackDialog(look_back: LookBack) {
       </button>
     </header>
     <p class="verdict">{words.verdict(look_back.verdict())}</p>
+    <ParLine look_back={look_back}/>
     <Beats rows={look_back.rows()}/>
   </dialog.Dialog>
+}
+
+view ParLine(look_back: LookBack) {
+  var par: Par? = none
+
+  // A worker's script has to be fetched, so a page that's gone offline does the search itself.
+  task search {
+    deal = look_back.deal()
+    @par = await worker.run(() => fast_par.par_of(deal)) else deal.par()
+  }
+
+  <p class="par" role="status">
+    match @par {
+      some(par) => "With every card known, this deal could score {par.score}."
+      none => "Working out what this deal could score…"
+    }
+  </p>
+  if @par is some(par) {
+    <details>
+      <summary>"Show me how"</summary>
+      <ol class="how">
+        for beat, jump in par.jumps key beat { <li class={jump.side.name}>{words.jump(jump)}</li> }
+      </ol>
+      <p>"Then step out."</p>
+    </details>
+  }
 }
 
 // The table is only given the beats' numbers, since it sorts nothing and every cell is drawn here.

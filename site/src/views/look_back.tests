@@ -1,7 +1,7 @@
 import test_tabs { BrowserTab, css, wait }
 import ../helpers {
-  beat_row, first_line, hand, open_free_game, open_saved, play_cards, play_whole_game, second_line,
-  text_of,
+  beat_row, first_line, open_free_game, open_saved, par_line, shown_moves, trip_three_times,
+  play_cards, play_whole_game, second_line, text_of,
 }
 
 with test_tabs
@@ -18,6 +18,7 @@ test "a gamble that was lost has a row for each beat, and no slip" {
   tab = open_quietly()
   gamble_and_look_back(tab)
   expect text_of(tab, ".verdict") == "You gambled your 36 on 2 safe beats."
+  expect par_line(tab) == "With every card known, this deal could score 78."
   expect tab.count(css(".beats tbody tr")) == 11 and tab.count(css(".slip")) == 0
   expect beat_row(tab, 9) == "9 | 12 | 17 | 2 2 14 14 19 | 2 | 14 to Dot"
   expect beat_row(tab, 11) == "11 | 11 | 17 | 2 2 6 8 19 | 0 | Tripped, as nothing fitted"
@@ -41,6 +42,7 @@ test "a slip is marked though luck rescued it, and the verdict names the last on
   tab.click("Take the tumble")
   tab.click("Look back")
   expect text_of(tab, ".verdict") == "Beat 2 lost a safe line."
+  expect par_line(tab) == "With every card known, this deal could score 36."
   expect [1, 2, 3, 4].map(beat => beat_row(tab, beat)) == [
     "1 | 1 | 16 | 2 4 5 10 13 | 4 | 10 to Moe | Slip: 2 to Moe was safe.",
     "2 | 1 | 18 | 2 4 5 13 19 | 3 | 2 to Moe | Slip: 4 to Moe was safe.",
@@ -90,7 +92,27 @@ test "stepping out is judged by the next line, if there is one" {
   tab.click("Step out with {pot}")
   tab.click("Look back")
   expect text_of(tab, ".verdict") == said
+  expect par_line(tab) == "With every card known, this deal could score 136."
   expect tab.count(css(".beats tbody tr")) == moves.words().list().size + 1
+}
+
+test "the moves that are shown score the par, when they're played in a fresh game" {
+  (tab, fresh) = (open_quietly(), open_saved(`{"free": {"seed": 1}}`, browser: "other"))
+  gamble_and_look_back(tab)
+  expect par_line(tab).ends_with(" 78.") and not tab.is_visible("Then step out.")
+  play_cards(fresh, shown_moves(tab))
+  expect tab.is_visible("Then step out.") and fresh.is_visible("Step out with 78")
+}
+
+// These are 93 and 166 days after 1 March.
+test "the par comes on 2 June and 14 August, when trying every run would take too long" {
+  (days, score) = each((93, 136), (166, 78))
+  tab = open_quietly()
+  wait(24h * days)
+  tab.reload()
+  trip_three_times(tab)
+  tab.click("Look back")
+  expect par_line(tab) == "With every card known, this deal could score {score}."
 }
 
 test "the game's keys do nothing while a look back is open" {
@@ -101,6 +123,7 @@ test "the game's keys do nothing while a look back is open" {
   expect tab.is_visible("Step out with 10")
   before = tab.screen()
   tab.press_in("Look back at turn 1", "enter")
+  _ = par_line(tab)
   open = tab.screen()
   for key in ["1", "right", "s", "h"] { tab.press(key) }
   expect tab.screen() == open and tab.is_visible("Beat 1 lost a safe line.")
@@ -113,10 +136,12 @@ test "all of a look back can be read with no sideways scroll, on a screen of any
   tab = open_quietly()
   tab.set_reduced_motion(true)
   gamble_and_look_back(tab)
+  _ = par_line(tab)
+  tab.click("Show me how")
   for width in [320, 390, 667, 735, 736, 1024] {
     tab.resize(width, 640)
     for part in ["html", "dialog", ".beats"] { expect not tab.overflows_horizontally(css(part)) }
-    boxes = tab.bounding_boxes(css("dialog :is(.verdict, .mini, .did, button)"))
+    boxes = tab.bounding_boxes(css("dialog :is(.verdict, .par, .how li, .mini, .did, button)"))
     for index, box in boxes {
       expect box.x >= 8.0 and box.x + box.width <= F64(width) - 8.0
       expect boxes[..index].filter(other => other.overlaps(box)) == []
