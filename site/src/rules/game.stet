@@ -75,7 +75,7 @@ pub fn Game.total(self) -> Int {
 
 pub fn Game.is_hinted(self) -> Bool { @turn().can_jump() and @turn().streak() < @hinted_until }
 
-// The run to show while a hint lasts, as far as the end of the rhyme.
+// The run to show while a hint lasts.
 pub fn Game.hint(self) -> List<Move> {
   claim is_safe_run(@turn().board.sight(), result, none_played, 0, 0)
 
@@ -83,9 +83,13 @@ pub fn Game.hint(self) -> List<Move> {
   claim result.size
     == if @is_hinted() { min(safe_beats(@turn().board), 16 - @turn().streak()) } else { 0 }
 
-  if not @is_hinted() { return [] }
-  run = longest_safe_run(@turn().board)
-  run[..min(run.size, rhyme_beats - @turn().streak())]
+  if @is_hinted() { run_to_show(@turn()) } else { [] }
+}
+
+// A longest safe run, as far as the end of the rhyme.
+pub fn run_to_show(turn: Turn) -> List<Move> {
+  run = longest_safe_run(turn.board)
+  run[..min(run.size, rhyme_beats - turn.streak())]
 }
 
 pub fn Game.allows(self, step: Step) -> Bool {
