@@ -7,6 +7,7 @@ import ./play
 import ./speaker { BrowserSpeaker, Speaker }
 import ./views/controls { Controls }
 import ./views/look_back { LookBackDialog }
+import ./views/practice_bar { PracticeBar }
 import ./views/queues { Queues }
 import ./views/result { TurnResult }
 import ./views/rhyme_sheet { RhymeSheet }
@@ -21,10 +22,15 @@ with Speaker = BrowserSpeaker {}
 view Page() {
   <div class="page light" on.keydown={keys.press(event)}>
     <TopBar/>
+    if play.practice is not none { <PracticeBar/> }
     <tabs.Panel id="mode">
       <main>
         <Scorecard/>
-        <Yard key={(play.saved.seed, play.game.current)}/>
+        if play.practice is none {
+          <Yard key={(play.saved.seed, play.game.current)}/>
+        } else {
+          <Yard/>
+        }
         <RhymeSheet/>
       </main>
     </tabs.Panel>

@@ -57,11 +57,17 @@ pub fn par_line(tab: BrowserTab) -> Text {
 // The moves of "Show me how", as `play_cards` takes them.
 pub fn shown_moves(tab: BrowserTab) -> Text {
   tab.click("Show me how")
-  tab.texts(css(".how li")).map(words => match words.cut_text(" to ") {
-    (card, some("Dot")) => "<{card}"
-    (card, some("Moe")) => "{card}>"
-    else => panic("{words} isn't a move")
-  }).join(" ")
+  tab.texts(css(".how li"))
+    .map(words => match words.cut_text(" to ") {
+      (card, some("Dot")) => "<{card}"
+      (card, some("Moe")) => "{card}>"
+      else => panic("{words} isn't a move")
+    })
+    .join(" ")
+}
+
+pub fn try_from(tab: BrowserTab, beat: Int) {
+  tab.click(css(".beats tbody tr:nth-child({beat}) button", text: "Try from here"))
 }
 
 // Scores 36, trips on the second beat, and then scores 10.

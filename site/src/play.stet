@@ -7,7 +7,9 @@ import ./rules/board { Move, Side, Slot }
 import ./rules/game { Step, TurnIndex }
 import ./rules/look_back { LookBack }
 import ./rules/lookahead
+import ./rules/practice { Practice }
 import ./rules/progress { Choice, Progress, SavedGame }
+import ./rules/turn { Streak }
 import ./sound
 
 pub type Mode = daily | free
@@ -21,6 +23,9 @@ pub var chosen: Slot? = none
 
 // The finished turn that's being looked back over.
 pub var look_back: LookBack? = none
+
+// While there's a practice, it's on the table in place of the game's turn.
+pub var practice: Practice? = none
 
 live kept = storage.slot("progress", Progress(@first_free_seed), on.outside_change: @chosen = none)
 
@@ -37,11 +42,17 @@ live choice = if @mode == :daily { Choice.daily(@day.day_number()) } else { Choi
 
 pub live saved = @progress.saved(@choice)
 pub live game = @saved.game()
-pub live turn = @game.turn()
+pub live is_under_way = not @saved.steps.is_empty() and not @game.is_over()
+
+// What's on the table.
+pub live turn = if @practice is some(practice) { practice.turn } else { @game.turn() }
+pub live rhyme = if @practice is some(practice) { practice.rhyme } else { @game.rhyme() }
+pub live hint = if @practice is some(practice) { practice.hint() } else { @game.hint() }
 pub live safe_beats = lookahead.safe_beats(@turn.board)
 
-pub live hint = @game.hint()
-pub live is_under_way = not @saved.steps.is_empty() and not @game.is_over()
+pub fn allows(step: Step) -> Bool {
+  if @practice is some(practice) { practice.allows(step) } else { @game.allows(step) }
+}
 
 fn today() -> time.Date { locale.local_date(Clock.now()) else time.date(Clock.now()) }
 fn random_seed() -> Int { Random.below(2_000_000_000) }
@@ -66,6 +77,7 @@ pub fn catch_up_with_date() {
 
 pub fn switch_to(mode: Mode) {
   @kept_mode.set(mode)
+  @practice = none
   @chosen = none
   catch_up_with_date()
 }
@@ -83,9 +95,14 @@ pub fn go_on_to_free_play() {
 }
 
 fn take_step(step: Step) {
-  if not @game.allows(step) { return }
-  (which, seen) = (@choice, @saved)
-  @kept.change(it => it.take_step(which, seen, step))
+  if not allows(step) { return }
+  if edit @practice is some(practice) {
+    practice.apply(step)
+  } else {
+    (which, seen) = (@choice, @saved)
+    @kept.change(it => it.take_step(which, seen, step))
+  }
+
   @chosen = none
   if step != :hint { sound.announce(@turn) }
 }
@@ -111,10 +128,26 @@ pub fn step_out() { take_step(:step_out) }
 pub fn ask_for_hint() { take_step(:hint) }
 pub fn next_turn() { take_step(:next_turn) }
 
-pub fn open_look_back(index: TurnIndex) { @look_back = LookBack.of(@game, index) }
-pub fn close_look_back() { @look_back = none }
-
 // A card has to be played even if none fits, and then it makes no difference which.
 pub fn tumble() {
   if @safe_beats == 0 { take_step(:jump(Move { slot: 0, side: :left })) }
+}
+
+pub fn open_look_back(index: TurnIndex) { @look_back = LookBack.of(@game, index) }
+pub fn close_look_back() { @look_back = none }
+
+pub fn practise_from(streak: Streak) {
+  finished = @look_back.take() else return
+  @practice = Practice(finished, streak)
+  @chosen = none
+  Window.focus("hand")
+}
+
+pub fn try_again() {
+  if edit @practice is some(practice) { practice.try_again() }
+  Window.focus("hand")
+}
+
+pub fn end_practice() {
+  if @practice.take() is not none { @chosen = none }
 }

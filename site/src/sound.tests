@@ -1,5 +1,5 @@
 import test_tabs { BrowserTab, open_tab }
-import ./helpers { first_line, play_cards }
+import ./helpers { first_line, play_cards, try_from }
 
 test "turning the sound off is remembered" with test_tabs {
   tab = open_tab("/")
@@ -47,4 +47,15 @@ test "the switch works both ways in the middle of a turn" with test_tabs, Speake
   }
 
   expect notes_played() == [[g, g], [g, g]]
+}
+
+test "a practice sounds as a game does" with test_tabs, Speaker = FakeSpeaker {} {
+  tab = open_tab("/")
+  play_cards(tab, first_line)
+  tab.click("Step out with 10")
+  tab.click("Look back")
+  try_from(tab, 3)
+  play_cards(tab, "17> 5>")
+  tab.click("Step out with 10")
+  expect notes_played()[5..] == [[g, g], [e, e], [c, e, g, high_c]]
 }

@@ -91,6 +91,11 @@ pub fn turn_headline(turn: Turn) -> Text {
   if turn.stage is :tripped(_) { "Tripped!" } else { "You scored {turn.score()}!" }
 }
 
+pub fn practice_headline(turn: Turn) -> Text {
+  if turn.stage is :tripped(_) { return turn_headline(turn) }
+  "In practice you'd have scored {turn.score()}."
+}
+
 pub fn turn_detail(turn: Turn) -> Text {
   if turn.stage is :tripped(blamed) {
     loss = if turn.pot() > 0 { " There goes your pot of {turn.pot()}." } else { "" }

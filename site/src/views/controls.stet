@@ -11,7 +11,7 @@ pub view Controls() {
       {words.advice(play.turn, play.chosen, play.safe_beats, play.hint)}
     </p>
     <GiveButton side={:left}/>
-    <div class="hand" role="group" aria-label="Your hand" tabindex="-1">
+    <div id="hand" class="hand" role="group" aria-label="Your hand" tabindex="-1">
       for slot in play.turn.board.slots_in_order() key (slot, play.turn.board.hand[slot]) {
         <HandCard slot={slot}/>
       }
@@ -19,9 +19,9 @@ pub view Controls() {
     <GiveButton side={:right}/>
     <div class="actions">
       <ExitButton/>
-      <button class="chunky" disabled={not play.game.allows(:hint)} on.click={play.ask_for_hint()}>
+      <button class="chunky" disabled={not play.allows(:hint)} on.click={play.ask_for_hint()}>
         <Icon name={icons.lightbulb}/>
-        "Hint ({play.game.hints_left})"
+        if play.practice is none { "Hint ({play.game.hints_left})" } else { "Hint (free)" }
       </button>
     </div>
   </div>

@@ -12,7 +12,7 @@ summary { width: fit-content; gap: 0.5rem; padding-block: 0.4rem; color: var(--m
 
 /* Each line of the rhyme has a row. */
 .how { display: grid; grid-template-columns: repeat(4, minmax(0, 7rem)); gap: 3px; margin: 0 0 0.3rem; padding: 0; list-style: none; }
-.how li { margin: 0; padding-block: 0.25rem; border-radius: 6px; color: white; font-size: min(0.9rem, 3.6vw); font-weight: 700; text-align: center; }
+.how li { margin: 0; padding-block: 0.25rem; border-radius: 6px; color: white; font-size: min(0.9rem, 3.4vw); font-weight: 700; text-align: center; }
 .how .left { background: var(--dot); }
 .how .right { background: var(--moe); }
 
@@ -24,6 +24,8 @@ summary { width: fit-content; gap: 0.5rem; padding-block: 0.4rem; color: var(--m
 
 .did { font-weight: 700; }
 .slip { display: flex; align-items: center; gap: 0.3rem; color: #8a3500; font-weight: 700; }
+
+.try { margin: 0; font-weight: 700; white-space: nowrap; }
 
 .beats { margin-top: 0.75rem; background: none; --row-background: var(--paper); }
 .beats :global(th), .beats :global(td) { padding: 0.3rem 0.5rem; box-shadow: none; white-space: normal; }
@@ -45,7 +47,9 @@ summary { width: fit-content; gap: 0.5rem; padding-block: 0.4rem; color: var(--m
   .beats :global(tbody tr:nth-child(4n)) { border-bottom: 2px solid var(--soft-ink); }
   .beats :global(table tr:nth-child(n) > :nth-child(n)) { display: block; height: auto; padding: 0; border: 0; box-shadow: none; }
   .beats :global(table tr > :nth-child(5)) { text-align: center; }
-  .beats :global(table tr > :nth-child(6)) { grid-column: 2 / -1; }
+  .beats :global(table tr > :nth-child(6)) { grid-area: 2 / 1 / 3 / -1; }
+  .beats :global(table tr > :nth-child(7)) { grid-area: 2 / 1 / 3 / -1; place-self: start end; width: auto; margin-top: 0.25rem; }
+  .did { display: flex; align-items: center; min-height: 2.3rem; margin-right: 8rem; line-height: 1.1; }
   .beats :global(th) { font-size: 0.7rem; line-height: 1.1; }
-  .beats :global(th:nth-child(6)) { position: absolute; clip-path: inset(50%); }
+  .beats :global(th:nth-child(n + 6)) { position: absolute; clip-path: inset(50%); }
 }

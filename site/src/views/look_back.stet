@@ -64,6 +64,7 @@ view Beats(rows: List<Row>) {
     data_table.column("hand", "Hand", has_data: false),
     data_table.column("safe", "Safe beats", has_data: false),
     data_table.column("deed", "What you did", has_data: false),
+    data_table.actions_column("Practice", width: 140),
   ]
   live beats = rows.map(row => Beat { number: row.streak + 1 })
   live table = data_table.table(@beats, beat => "{beat.number}", @columns)
@@ -87,6 +88,9 @@ view Cell(row: Row, field: Str) {
       }
     </p>
     "safe" => <b>"{row.safe_beats}"</b>
+    "actions" => <button class="small try" on.click={play.practise_from(row.streak)}>
+      "Try from here"
+    </button>
     else => {
       <p class="did">{words.deed(row.deed)}</p>
       if row.missed is some(safe) {

@@ -5,7 +5,9 @@ import ../words
 
 pub view TurnResult() {
   <div class="result">
-    if play.game.is_over() {
+    if play.practice is not none {
+      <PracticeResult/>
+    } else if play.game.is_over() {
       <GameResult/>
     } else {
       <h2 class.tripped={play.turn.stage is :tripped(_)}>{words.turn_headline(play.turn)}</h2>
@@ -16,6 +18,12 @@ pub view TurnResult() {
       </div>
     }
   </div>
+}
+
+view PracticeResult() {
+  <h2 class.tripped={play.turn.stage is :tripped(_)}>{words.practice_headline(play.turn)}</h2>
+  <p class="detail">{words.turn_detail(play.turn)}</p>
+  <button class="chunky gold" autofocus on.click={play.try_again()}>"Try again"</button>
 }
 
 view GameResult() {

@@ -4,9 +4,9 @@ import ../rules/turn { line_beats, pot_after }
 
 pub view RhymeSheet() {
   <section class="sheet" aria-label="The rhyme">
-    <h2>{play.game.rhyme().title}</h2>
+    <h2>{play.rhyme.title}</h2>
     <ol class.lost={play.turn.stage is :tripped(_)}>
-      for index, line in play.game.rhyme().lines() key index {
+      for index, line in play.rhyme.lines() key index {
         <Line beats={line} start={index * line_beats}/>
       }
     </ol>

@@ -136,7 +136,7 @@ view Chant() {
     <Bubble
       key={play.turn.streak()}
       side={jump.side}
-      text={words.chant(play.game.rhyme(), play.turn.streak() - 1)}
+      text={words.chant(play.rhyme, play.turn.streak() - 1)}
     />
   } else {
     <Bubble side={:left} text="In you come!"/>

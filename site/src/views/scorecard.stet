@@ -7,7 +7,7 @@ import ../rules/turn { Turn }
 pub view Scorecard() {
   <dl class="scorecard" aria-label="Scores">
     for index in 0..turns_in_game {
-      <div class.current={index == play.game.current and not play.turn.is_over()}>
+      <div class.current={index == play.game.current and not play.game.turn().is_over()}>
         <dt>
           if play.game.turns_so_far().get(index) is some(turn) and turn.is_over() {
             <button

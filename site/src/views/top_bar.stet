@@ -25,6 +25,11 @@ action ask_for_new_game() {
   play.deal_free_game(asked_about)
 }
 
+fn show_real_game() {
+  play.end_practice()
+  play.catch_up_with_date()
+}
+
 pub view TopBar() {
   var is_help_open = false
   var is_book_open = false
@@ -35,22 +40,22 @@ pub view TopBar() {
       "Between Two Ropes"
     </h1>
     <div class="modes">
-      // The selected tab's game may be yesterday's. Pressing it sends no on.select, and its click
-      // doesn't bubble to an on.click, so this catches the click on its way down.
+      // The selected tab's game may be yesterday's, or behind a practice. Pressing it sends no
+      // on.select, and its click doesn't bubble to an on.click, so this catches it on its way down.
       <tabs.Tabs
         id="mode"
         aria-label="Game"
         items={Mode.all}
         selected={play.mode}
         on.select={play.switch_to(value)}
-        on.mount={element.on_click(_ => play.catch_up_with_date(), capture: true)}
+        on.mount={element.on_click(_ => show_real_game(), capture: true)}
       >
         view label(mode) {
           if mode == :daily { "Today's game" } else { "Free play" }
         }
       </tabs.Tabs>
       if play.mode == :free {
-        <button class="ghost" on.click={ask_for_new_game()}>
+        <button class="ghost" disabled={play.practice is not none} on.click={ask_for_new_game()}>
           <Icon name={icons.shuffle}/>"New game"
         </button>
       }
