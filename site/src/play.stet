@@ -27,7 +27,14 @@ pub var look_back: LookBack? = none
 // While there's a practice, it's on the table in place of the game's turn.
 pub var practice: Practice? = none
 
-live kept = storage.slot("progress", Progress(@first_free_seed), on.outside_change: @chosen = none)
+// Whether the day's game would have given way to the next, but for a look back or a practice.
+var is_new_day_waiting = false
+
+live kept = storage.slot(
+  "progress",
+  Progress(@first_free_seed),
+  on.outside_change: if @practice is none { @chosen = none },
+)
 
 // Each tab has its own mode, so a new visit starts with today's game.
 live kept_mode = storage.slot("mode", Mode.daily, area: :tab)
@@ -69,7 +76,9 @@ task follow_the_date {
 }
 
 pub fn catch_up_with_date() {
-  if @mode == :daily and not @is_under_way and @day != today() {
+  is_due = @mode == :daily and not @is_under_way and @day != today()
+  @is_new_day_waiting = is_due and (@look_back is not none or @practice is not none)
+  if is_due and not @is_new_day_waiting {
     @kept_day.set(today())
     @chosen = none
   }
@@ -96,15 +105,17 @@ pub fn go_on_to_free_play() {
 
 fn take_step(step: Step) {
   if not allows(step) { return }
-  if edit @practice is some(practice) {
-    practice.apply(step)
-  } else {
-    (which, seen) = (@choice, @saved)
-    @kept.change(it => it.take_step(which, seen, step))
-  }
-
+  if edit @practice is some(practice) { practice.apply(step) } else { save_step(step) }
   @chosen = none
   if step != :hint { sound.announce(@turn) }
+}
+
+fn save_step(step: Step) {
+  // No step of a practice reaches a real game.
+  proved require @practice is none
+
+  (which, seen) = (@choice, @saved)
+  @kept.change(it => it.take_step(which, seen, step))
 }
 
 // Choosing the same card again puts it back.
@@ -134,7 +145,11 @@ pub fn tumble() {
 }
 
 pub fn open_look_back(index: TurnIndex) { @look_back = LookBack.of(@game, index) }
-pub fn close_look_back() { @look_back = none }
+
+pub fn close_look_back() {
+  @look_back = none
+  if @is_new_day_waiting { catch_up_with_date() }
+}
 
 pub fn practise_from(streak: Streak) {
   finished = @look_back.take() else return
@@ -150,4 +165,5 @@ pub fn try_again() {
 
 pub fn end_practice() {
   if @practice.take() is not none { @chosen = none }
+  if @is_new_day_waiting { catch_up_with_date() }
 }

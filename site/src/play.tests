@@ -1,7 +1,7 @@
 import test_tabs { BrowserTab, css, open_blank_tab, open_tab, wait }
 import ./helpers {
-  first_line, hand, open_free_game, open_saved, pick, play_cards, play_whole_game, second_line,
-  text_of, trip_three_times,
+  first_line, hand, open_free_game, open_saved, par_line, try_from, pick, play_cards,
+  play_whole_game, second_line, text_of, trip_three_times,
 }
 
 with test_tabs
@@ -361,4 +361,84 @@ test "the game can be played when what's saved is nonsense, or nothing can be sa
   tab.set_storage_full(true)
   play_cards(tab, first_line)
   expect tab.is_visible("Step out with 10")
+}
+
+fn practise_first_turn(tab: BrowserTab) {
+  tab.click("Look back at turn 1")
+  try_from(tab, 1)
+  play_cards(tab, "4>")
+  pick(tab, "12")
+}
+
+test "midnight doesn't interrupt a practice, and the new day's game comes when it ends" {
+  set_time_limit(120s)
+  tab = open_saved(`{"free": {"seed": 1}}`)
+  play_whole_game(tab)
+  practise_first_turn(tab)
+  before = tab.screen()
+  come_back_after(tab, 24h)
+  expect tab.screen() == before and tab.is_enabled(css(".give.right"))
+  way_out = each("Today's game", "Back to the game", "reload")
+  if way_out == "reload" { tab.reload() } else { tab.click(way_out) }
+  expect not tab.is_visible("Practice: scores nothing") and hand(tab) == next_days_hand
+}
+
+test "midnight doesn't interrupt a look back, or the practice that follows it" {
+  set_time_limit(120s)
+  tab = open_saved(`{"free": {"seed": 1}}`)
+  play_whole_game(tab)
+  tab.click("Look back at turn 1")
+  _ = par_line(tab)
+  before = tab.screen()
+  come_back_after(tab, 24h)
+  expect tab.screen() == before
+  if each(false, true) {
+    try_from(tab, 1)
+    tab.click("Look back at turn 2")
+    tab.click("Close")
+    expect hand(tab) == opening_hand and text_of(tab, ".total b") == "46"
+    tab.click("Back to the game")
+  } else {
+    tab.click("Close")
+  }
+
+  expect hand(tab) == next_days_hand
+}
+
+test "a practice that runs past midnight doesn't by itself take away the day's result" {
+  set_time_limit(120s)
+  tab = open_saved(`{"free": {"seed": 1}}`)
+  play_whole_game(tab)
+  practise_first_turn(tab)
+  come_back_after(tab, 1m)
+  wait(24h)
+  tab.click("Back to the game")
+  expect tab.is_visible("Final score: 46")
+}
+
+test "another tab can play on or deal again, without interrupting a look back or a practice" {
+  tab = open_free_game(20878)
+  play_cards(tab, "<17")
+  other = open_tab("/")
+  other.click("Free play")
+  tab.click("Look back")
+  other.click("Next turn")
+  wait(100ms)
+  expect tab.is_visible("Beat 1 lost a safe line.")
+
+  tab.click("Close")
+  practise_first_turn(tab)
+  play_cards(other, "10>")
+  wait(100ms)
+  expect text_of(tab, ".scorecard dd") == "0 tripped | 1 in the pot | – | 0"
+  expect text_of(tab, ".hand [aria-pressed=true]") == "12"
+
+  tab.click("Look back at turn 1")
+  for button in ["New game", "Deal again"] { other.click(button) }
+  wait(100ms)
+  expect par_line(tab).ends_with(" 78.")
+  try_from(tab, 1)
+  expect hand(tab) == opening_hand and text_of(tab, ".sheet h2") == "Henry's Hen"
+  tab.click("Back to the game")
+  expect hand(tab) == hand(other) and hand(tab) != opening_hand
 }
