@@ -107,6 +107,10 @@ dialog h2 { color: var(--ink); font-size: 1.4rem; outline: none; }
     box-shadow: var(--lift);
   }
 
+  /* These leave room for a practice's bar. */
+  .page:has(.practice-bar) .scene { max-height: calc(100dvh - 11.25rem); }
+  .page:has(.practice-bar) .sheet { margin-bottom: 3.5rem; }
+
   .chunky { min-height: 2.25rem; padding-block: 0.2rem; }
 }
 

@@ -2,6 +2,7 @@ import random { Rng }
 import test_tabs { BoundingBox, BrowserTab, css, open_tab, wait }
 import ./helpers {
   first_line, hand, open_free_game, open_saved, pick, play_cards, second_line, text_of,
+  play_whole_game, try_from,
 }
 import ./rules/board { Move, Side }
 import ./rules/game { Game, Step }
@@ -157,6 +158,7 @@ test "each part of the page and each dialog has room for what's in it" {
 // page that has scrolled doesn't pass.
 fn misplaced(tab: BrowserTab, width: Int, height: Int) -> List<Text> {
   var parts: List<Text> = [".top", ".scene", ".queue"]
+  if tab.is_visible(css(".practice-bar")) { parts += [".practice-bar", ".scorecard"] }
   if tab.is_visible(css(".result")) {
     parts += [".result p, .result h2, .result button"]
   } else {
@@ -223,6 +225,73 @@ test "every screen of a whole game stays in view, on sideways phones of each siz
   expect tab.is_visible("Look back")
   for part in ["html", ".top", "[role=tablist]", ".scorecard", ".sheet"] {
     expect not tab.overflows_horizontally(css(part))
+  }
+}
+
+test "a practice and the final screen need no scroll on a phone held sideways" {
+  set_time_limit(120s)
+  tab = open_saved(`{"free": {"seed": 1}}`)
+  tab.set_reduced_motion(true)
+  tab.resize(667, 375)
+  play_whole_game(tab)
+  expect tab.is_visible("Look back") and misplaced_sideways(tab) == []
+
+  tab.click("Look back at turn 1")
+  try_from(tab, 9)
+  tab.click("Hint (free)")
+  expect tab.has_text(css(".advice"), "You can step out now.")
+  expect misplaced_sideways(tab) == []
+  play_cards(tab, "14> 6> 14> 8>")
+  tab.click("Step out with 78")
+  expect misplaced_sideways(tab) == []
+
+  // This hint has a run of three, which makes the longest warning.
+  tab.click("Look back at turn 1")
+  try_from(tab, 5)
+  tab.click("Hint (free)")
+  expect misplaced_sideways(tab) == []
+}
+
+test "nor does the day's final screen when it has the longest words, after a tumble" {
+  set_time_limit(120s)
+  tab = open_saved(`{"free": {"seed": 1}, "best": 136}`)
+  tab.set_reduced_motion(true)
+  for moves in ["<17", "10> 19>"] {
+    play_cards(tab, moves)
+    tab.click("Next turn")
+  }
+
+  play_cards(tab, "13>")
+  tab.click("Take the tumble")
+  expect misplaced_sideways(tab) == []
+}
+
+fn misplaced_sideways(tab: BrowserTab) -> List<Text> {
+  var faults = List<Text>()
+  for (width, height) in [(568, 320), (667, 331), (844, 340), (956, 440), (667, 375)] {
+    tab.resize(width, height)
+    faults += misplaced(tab, width, height).map(fault => "{width} by {height}: {fault}")
+    if tab.overflows_horizontally(css(".scorecard")) { faults.push("{width}: cramped scores") }
+  }
+
+  faults
+}
+
+test "a practice's bar stays in view when the page is scrolled" {
+  set_time_limit(120s)
+  tab = open_saved(`{"free": {"seed": 1}}`)
+  play_cards(tab, "<17")
+  tab.click("Look back")
+  try_from(tab, 1)
+  for (width, height) in [(320, 568), (667, 375), (1280, 500)] {
+    tab.resize(width, height)
+    tab.scroll_by(css(".sheet"), 0.0, 2000.0)
+    wait(1s)
+    bar = tab.bounding_box(css(".practice-bar"))
+    expect tab.bounding_box(css(".top")).y < -50.0
+    expect bar.y >= 0.0 and bar.y + bar.height <= F64(height)
+    expect not bar.overlaps(tab.bounding_box(css(".footnote")))
+    expect not tab.overflows_horizontally(css("html"))
   }
 }
 

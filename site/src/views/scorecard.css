@@ -40,3 +40,7 @@ button :global(svg) { width: 1em; height: 1em; }
   dt, small { font-size: 0.68rem; }
   b { font-size: 1.15rem; line-height: 1.1; }
 }
+
+@media (orientation: landscape) and (width < 40rem) and (height < 30rem) {
+  button :global(svg) { display: none; }
+}
