@@ -27,6 +27,10 @@ pub view Help(on.close) {
         <b>"Watch the safe beats. "</b>
         "That's the longest run you can be sure of, with the cards that you hold and those that are face up. Beyond it you need luck. You have three hints, and each shows the run until the line ends."
       </li>
+      <li>
+        <b>"Look back, and practise. "</b>
+        "When a turn is over, press “Look back” or its box on the scorecard. You'll see any slip that lost a safe line, and the most that the deal could score. “Try from here” lets you practise from any beat, with free hints. A practice scores nothing."
+      </li>
     </ol>
     <details class="wide-only">
       <summary>"Keyboard"</summary>

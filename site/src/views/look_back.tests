@@ -148,3 +148,9 @@ test "all of a look back can be read with no sideways scroll, on a screen of any
     }
   }
 }
+
+test "How to play mentions looking back and practice" {
+  tab = open_quietly()
+  tab.click("How to play")
+  expect ["Look back", "Try from here", "practice"].all(words => tab.has_text(css(".help"), words))
+}
