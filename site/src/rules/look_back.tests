@@ -147,6 +147,9 @@ test "the rows are the turn as it was played, and have a model's slips" (seed: u
     expect row.seen == stood[streak].board.sight()
   }
 
+  // Nobody beats the par.
+  expect look_back.deal().par().score >= game.total()
+
   // Nobody is told that they gambled on a line that was safe.
   if look_back.verdict() is :gambled(pot, beats) { expect pot > 0 and beats < 4 }
 }

@@ -29,10 +29,19 @@ pub view LookBackDialog(look_back: LookBack) {
 view ParLine(look_back: LookBack) {
   var par: Par? = none
 
-  // A worker's script has to be fetched, so a page that's gone offline does the search itself.
-  task search {
+  task search_in_worker {
+    run while @par is none
+
     deal = look_back.deal()
-    @par = await worker.run(() => fast_par.par_of(deal)) else deal.par()
+    @par = await worker.run(() => fast_par.par_of(deal))
+  }
+
+  // A worker has to be fetched, and the network may be slow or gone.
+  task search_here {
+    run while @par is none
+
+    await sleep(1s)
+    @par = look_back.deal().par()
   }
 
   <p class="par" role="status">
