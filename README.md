@@ -10,13 +10,13 @@ Click a card and then a turner, or swipe the card to their side. By keyboard, 1 
 ← and → give it, S steps out and H takes a hint. There's one game a day with the same cards for
 everyone, and free play. Your games, your best score and your rhyme book are kept in the browser.
 On a phone held sideways, the cards and buttons stay in view beside the picture, and only the rhyme
-needs a scroll.
+needs a scroll. When a turn is over, you can look back over it and practise it from any beat.
 
 It's written in Stet, whose pages are experimental, and it has only been tried in Chromium.
 
     stet run --watch    # serves it at http://127.0.0.1:8080
     stet prove          # proves the claims
-    stet test           # runs the tests, which need Node 22.15 or later, and Chromium
+    stet test --scripts # runs the tests, which need Node 22.15 or later, and Chromium
     stet release        # writes the site to site/dist
 
 ## The rules
@@ -71,9 +71,9 @@ Hints are free, and nothing is scored or saved.
 
 ## What's proved
 
-These hold for all cards and moves. The claims are in site/src/rules/, words.stet and sound.stet,
-and they stop there: none is about what the page draws, which rule a button calls, or what reaches
-the browser's storage.
+These hold for all cards and moves. The claims are in site/src/rules/, words.stet, sound.stet and
+play.stet, and they stop there: none is about what the page draws, which rule a button calls, or
+what reaches the browser's storage.
 
 - A jump succeeds exactly when the card is strictly between the two ropes, whichever is higher. Any
   other card trips you (card.stet, turn.stet).
@@ -110,6 +110,24 @@ the browser's storage.
 - A new free game replaces only the one that the tab was showing. If another tab has played on or
   dealt since, nothing changes (progress.stet).
 - With the sound switched off, no jump, step out or trip plays a note (sound.stet).
+- A turn has a look back exactly when it's over, and that holds nothing of any other turn. It has a
+  row for each jump and one for the end, with the cards and the counter as they stood (turn.stet,
+  look_back.stet).
+- A jump is marked as a slip exactly when some safe run finished the line and none began with that
+  move. A trip is marked exactly when some safe run finished the line. The move that's offered is
+  safe, and is the lowest such card, to Dot before Moe (verdict.stet).
+- The verdict follows the rule above, and has the right beat, pot and counter (verdict.stet). Its
+  wording is only tested.
+- Two turns that looked the same at every beat get the same rows, slips and verdict, whatever was
+  hidden (look_back.stet).
+- Some play of the deal makes the jumps that are shown and scores the par, and no play scores more
+  (par.stet, look_back.stet). That it doesn't matter which card of a pair you pick, when you follow
+  those jumps, is only tested.
+- A practice starts as the turn stood at that row, with the same hidden cards and draws, and "Try
+  again" goes back there. It jumps, trips and steps out by a game's rules. Its hints are safe runs,
+  last until the line ends, and never run out (practice.stet).
+- The function that saves a step is never called during a practice (play.stet). That nothing else in
+  a look back or a practice changes what's saved is only tested.
 
 The claims about saving take a game to be whatever `replay` makes of its seed and steps, which is only
 tested: generated games have to come back as they were played.
@@ -119,6 +137,7 @@ tested: generated games have to come back as they were played.
 - The compiler stops a view from reading a queue's face-down cards, the cards to be drawn or a later
   turn, which are private, and from dealing or playing ahead to turn them up (package.stet). A view
   could still work out your face-down leftovers from your jumps, so that's left to the tests.
+  Only a look back turns a deal up, for its par, and only a finished turn has one.
 - The compiler lets only speaker.stet use the browser's audio, and only sound.stet ask it for notes.
 - Every turn starts with at least four safe beats. That's checked on every deal: the dealer shuffles
   until it's so, and isn't proved to finish.
@@ -139,6 +158,14 @@ tested: generated games have to come back as they were played.
 - That the page gives no hidden card away. Two pairs of games that differ only in hidden cards have
   to have the same text, and the same values for a list of attributes on every element
   (views/queues.tests).
+- That the par comes within two seconds. test/par_in_time.mjs times it in the built site, on the
+  slowest of 4.5 million deals, which takes about a sixth of a second, and on a stalled network.
+  Free play has six billion deals, and no claim limits the time for all of them.
+- What a look back and a practice show, by mouse, keyboard and touch, and each way of leaving one.
+  That midnight and another tab don't interrupt them, and that pressing their buttons at random
+  changes neither what's saved nor the copied result. That a look back fits 320 pixels, and that a
+  practice needs no scroll on a phone held sideways.
+- That nobody is told they gambled on a line that was safe, for generated games.
 - The copied result, for each way that a turn can end.
 - Which notes a jump, a step out and a trip ask for, and that the Sound button stops and starts them.
 
@@ -149,12 +176,14 @@ the shuffle is.
 
 | In site/src/ | |
 |-|-|
-| rules/ | The game, as plain values and functions |
+| rules/ | The game, as plain values and functions. The par's lemmas are in rules/proofs/ |
 | play.stet | The state. A game is saved as a seed and a list of steps, and the rest is worked out |
 | views/ | The drawing and the controls, each with its styles |
 | words.stet, keys.stet, sound.stet, share.stet | The advice, the keyboard, the chant and the copied result |
+| fast_par.stet | The search for the par, built as Wasm and run in a worker. If that has no answer within a second, the page does the search itself |
 | speaker.stet | The browser's audio, behind a port that tests replace |
 
-The page uses Stet's look, icons, dialogs, tabs, toasts and shortcuts. It doesn't use
-extra/data_table for the scorecard, which is four figures and has no rows, or extra/sortable for the
-hand, since a swipe plays a card and never puts one in a place of your choosing.
+The page uses Stet's look, icons, dialogs, tabs, toasts and shortcuts, and extra/data_table for a
+look back's rows. It doesn't use that for the scorecard, which is four figures and has no rows, or
+extra/sortable for the hand, since a swipe plays a card and never puts one in a place of your
+choosing.
