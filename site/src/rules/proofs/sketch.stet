@@ -101,7 +101,7 @@ proof fn hand_stays_covered(
   kept_twice = (a & b) | ((a | b) & c) | ((a | b | c) & d)
   prove once(hand) == (kept | just(hand[slot])) by { cases slot }
   prove twice(hand) == (kept_twice | (kept & just(hand[slot]))) by { cases slot }
-  prove once(next) == (kept | just(drawn)) by { cases slot }
+  prove once(next) == (kept | just(drawn))
   prove twice(next) == (kept_twice | (kept & just(drawn)))
   four_cards_are_four_bits(
     hand[(slot + 1) % 5],
