@@ -17,7 +17,7 @@ const cases = [
   { seed: 21044, turn: 3, par: 78, stalls: true },
 ];
 
-const { SITE, PORT, SKIP_FILE, CHROME_PATH, CHROME } = process.env;
+const { SITE, SKIP_FILE, CHROME_PATH, CHROME } = process.env;
 const chromium = [CHROME_PATH, CHROME, "chromium", "chromium-browser", "google-chrome"].find(
   (name) => name && spawnSync(name, ["--version"]).status === 0,
 );
@@ -36,7 +36,7 @@ const server = http.createServer((request, response) => {
   response.writeHead(200, { "content-type": type, "cache-control": "no-store" });
   response.end(fs.readFileSync(file));
 });
-server.listen(Number(PORT), "127.0.0.1");
+await new Promise((resolve) => server.listen(0, "127.0.0.1", resolve));
 
 const profile = fs.mkdtempSync(path.join(os.tmpdir(), "par-"));
 const flags = ["--headless", "--no-sandbox", "--remote-debugging-pipe", `--user-data-dir=${profile}`];
@@ -77,7 +77,7 @@ async function timePar({ seed, turn, stalls = false }) {
   await send("Page.enable", {}, sessionId);
   await send("Page.addScriptToEvaluateOnNewDocument", { source }, sessionId);
   isStalled = false;
-  await send("Page.navigate", { url: `http://127.0.0.1:${PORT}/` }, sessionId);
+  await send("Page.navigate", { url: `http://127.0.0.1:${server.address().port}/` }, sessionId);
   await waitFor("[role=tab]");
   await run(`document.querySelectorAll("[role=tab]")[1].click()`);
 
