@@ -8,7 +8,8 @@ out before you trip.
 
 Click a card and then a turner, or swipe the card to their side. By keyboard, 1 to 5 pick a card,
 ← and → give it, S steps out and H takes a hint. There's one game a day with the same cards for
-everyone, and free play. Your games, your best score and your rhyme book are kept in the browser.
+everyone, and free play, where each game has a number that a friend can type to get the same cards.
+Your games, your best score and your rhyme book are kept in the browser.
 On a phone held sideways, the cards and buttons stay in view beside the picture, and only the rhyme
 needs a scroll. When a turn is over, you can look back over it and practise it from any beat.
 
@@ -45,6 +46,21 @@ The brief in SPEC.md is loose, and these rules fill it in.
 - If any part of what's saved can't be read, the page starts afresh without saying so, and that
   includes your best score and your book.
 
+### Game numbers
+
+Every whole number from 1 to 999999 is a free game, and each new free game is drawn from those. Its
+number is on a button and in its copied result. The button opens a box in which to type another.
+
+- **A number always deals the same cards and rhymes,** whether it was drawn or typed.
+- **A game that was picked by number never changes your best score,** even if it's the number that
+  you had been dealt. It's like any other free game in all else, and fills the rhyme book.
+- No number is a daily game. Otherwise you could rehearse the day's cards, and then play them for
+  your best score.
+- A free game that was saved before there were numbers has none, and still counts. Its button reads
+  "Pick a game".
+- The box takes the digits 0 to 9, with any leading zeros and any kind of space around them. A sign
+  or a comma is refused. A good number closes the box, even if you then choose "Keep playing".
+
 ### Looking back
 
 A finished turn can be looked back over, from its result or from the scorecard. There's a row for
@@ -62,8 +78,8 @@ each jump and one for the trip or step out, which has the number of the beat tha
 "Try from here" puts the turn back as it stood at that row, with the same hidden cards and draws.
 Hints are free, and nothing is scored or saved.
 
-- "Back to the game", a reload, "Today's game" and "Free play" each end it. "New game" is switched
-  off meanwhile, since it would change a real game.
+- "Back to the game", a reload, "Today's game" and "Free play" each end it. "New game" and the
+  number's button are switched off meanwhile, since they would change a real game.
 - The scorecard goes on showing the real game, and still opens its look backs. So you can read
   "Show me how" again in the middle of a practice.
 - Neither midnight nor another tab interrupts a look back or a practice. If you come back to the tab
