@@ -5,6 +5,7 @@ import storage
 import time
 import ./rules/board { Move, Side, Slot }
 import ./rules/game { Step, TurnIndex }
+import ./rules/game_number { GameNumber, highest_number, seed_of }
 import ./rules/look_back { LookBack }
 import ./rules/lookahead
 import ./rules/practice { Practice }
@@ -15,7 +16,7 @@ import ./sound
 pub type Mode = daily | free
 Mode is Json
 
-var first_free_seed = random_seed()
+var first_free_seed = seed_of(random_number())
 var opened_on = today()
 
 // The card that's been picked up, and is waiting for a side.
@@ -62,7 +63,7 @@ pub fn allows(step: Step) -> Bool {
 }
 
 fn today() -> time.Date { locale.local_date(Clock.now()) else time.date(Clock.now()) }
-fn random_seed() -> Int { Random.below(2_000_000_000) }
+fn random_number() -> GameNumber { 1 + Random.below(highest_number) }
 
 // A tab that's left open gets the new day's game when the player comes back to it, unless they're
 // in the middle of the old one.
@@ -92,8 +93,8 @@ pub fn switch_to(mode: Mode) {
 }
 
 pub fn deal_free_game(seen: SavedGame) {
-  seed = random_seed()
-  @kept.change(it => it.deal_free_game(seen, seed))
+  number = random_number()
+  @kept.change(it => it.deal_free_game(seen, number))
   switch_to(:free)
 }
 

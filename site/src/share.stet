@@ -18,7 +18,14 @@ fn row(turn: Turn) -> Text {
 pub action copy_result() {
   skip if running
 
-  which = if play.mode == :daily { "{play.day}" } else { "free play" }
+  which = if play.mode == :daily {
+    "{play.day}"
+  } else if play.saved.number() is some(number) {
+    "game {number}"
+  } else {
+    "free play"
+  }
+
   rows = play.game.turns_so_far().map(row).join("\n")
   if await Clipboard.write("Between Two Ropes, {which}\n{rows}\nTotal: {play.game.total()}") {
     toasts.show("Copied. Paste it to a friend!", kind: :success)

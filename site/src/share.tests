@@ -1,6 +1,9 @@
 import test_tabs { open_tab }
-import ./helpers { first_line, open_free_game, play_cards, play_whole_game, second_line }
+import ./helpers {
+  first_line, open_free_game, play_cards, play_whole_game, second_line, trip_three_times,
+}
 import ./rules/board { Board, Move }
+import ./rules/game_number { seed_of }
 import ./rules/queue { Queue }
 
 // The first slot's card always fits, and the last slot's never does.
@@ -50,7 +53,7 @@ test "the copied result has the date, each turn and the total" with test_tabs {
   expect tab.is_visible("Copied. Paste it to a friend!")
 }
 
-// This seed deals the same cards as the day's game.
+// This seed is from before games had numbers, and deals the same cards as the day's game.
 test "a free game is copied without a date, and its lost lines are yellow" with test_tabs {
   tab = open_free_game(20878)
   play_cards(tab, "{first_line} {second_line} 19>")
@@ -67,4 +70,11 @@ test "a free game is copied without a date, and its lost lines are yellow" with 
     🟩⬜⬜⬜ 10
     Total: 10
     """
+}
+
+test "a free game that has a number is copied with it" with test_tabs {
+  tab = open_free_game(seed_of(4821))
+  trip_three_times(tab)
+  tab.click("Copy result")
+  expect (tab.copied() else "").starts_with("Between Two Ropes, game 4821\n")
 }

@@ -1,6 +1,7 @@
 // All that's kept from one visit to the next.
 import json { Json }
 import ./game { Game, Step, replay }
+import ./game_number { GameNumber, number_of, seed_of }
 import ./rhymes { Rhyme }
 import ./turn { line_beats }
 
@@ -14,6 +15,7 @@ pub data SavedGame { seed: Int, steps: List<Step> = [] }
 pub SavedGame is Json
 
 pub fn SavedGame.game(self) -> Game { replay(@seed, @steps) }
+pub fn SavedGame.number(self) -> GameNumber? { number_of(@seed) }
 
 pub type Progress {
   free: SavedGame,
@@ -50,14 +52,14 @@ pub fn Progress.lines_learned(self, rhyme: Rhyme) -> Int { @learned.get(rhyme) e
 
 // `seen` is the free game that the player chose to leave. If another tab has played on or dealt
 // since, that game stays.
-pub fn Progress.deal_free_game(edit self, seen: SavedGame, seed: Int) {
+pub fn Progress.deal_free_game(edit self, seen: SavedGame, number: GameNumber) {
   claim if old @free == seen {
-    identical(self, Progress { ..old self, free: SavedGame { seed, steps: [] } })
+    identical(self, Progress { ..old self, free: SavedGame { seed: seed_of(number), steps: [] } })
   } else {
     identical(self, old self)
   }
 
-  if @free == seen { @free = SavedGame { seed } }
+  if @free == seen { @free = SavedGame { seed: seed_of(number) } }
 }
 
 // `seen` is the game that the player was looking at. If another tab has moved it on since, the step

@@ -1,0 +1,26 @@
+// The number by which a friend can play the same free game.
+import time
+
+pub const highest_number = 999_999
+
+pub type GameNumber = Int where 1 <= it <= highest_number
+
+// The seeds of numbered games come after every day's, and after those that free play drew before it
+// had numbers. A change here changes the cards of every number.
+const seed_offset = 2_000_000_000
+
+pub fn seed_of(number: GameNumber) -> Int {
+  claim number_of(result) == number
+
+  seed_offset + number
+}
+
+pub fn number_of(seed: Int) -> GameNumber? {
+  // A number that's shown always leads back to the seed that it was shown for.
+  claim if result is some(number) { seed_of(number) == seed }
+
+  if seed > seed_offset { GameNumber.of(seed - seed_offset) } else { none }
+}
+
+// Nobody can rehearse a daily game by typing a number.
+pub proof fn no_day_has_a_number(date: time.Date) { claim number_of(date.day_number()) is none }
