@@ -94,7 +94,7 @@ pub fn switch_to(mode: Mode) {
 
 pub fn deal_free_game(seen: SavedGame) {
   number = random_number()
-  @kept.change(it => it.deal_free_game(seen, number))
+  @kept.change(it => it.deal_free_game(seen, number, :dealt))
   switch_to(:free)
 }
 

@@ -442,3 +442,14 @@ test "another tab can play on or deal again, without interrupting a look back or
   tab.click("Back to the game")
   expect hand(tab) == hand(other) and hand(tab) != opening_hand
 }
+
+// This seed deals the same cards as the day's game.
+test "a picked game's final screen says that it doesn't count, above or below the best" {
+  best = each(20, 50)
+  tab = open_saved("\{\"free\": \{\"seed\": 20878, \"origin\": \"picked\"}, \"best\": {best}}")
+  tab.click("Free play")
+  play_whole_game(tab)
+  expect text_of(tab, ".rank")
+    == "You're finding your feet. A game picked by number doesn't count toward your best."
+  expect text_of(tab, ".total dd") == "46 best {best}"
+}

@@ -11,11 +11,21 @@ const days_kept = 7
 // cards.
 pub type Choice = daily(day: Int) | free
 
-pub data SavedGame { seed: Int, steps: List<Step> = [] }
-pub SavedGame is Json
+// A game that the player picked by its number can be replayed at will, so it doesn't count.
+pub type Origin = dealt | picked
+pub Origin is Json
+
+pub data SavedGame { seed: Int, steps: List<Step> = [], origin: Origin = :dealt }
+pub SavedGame is Json { omits_defaults = true }
 
 pub fn SavedGame.game(self) -> Game { replay(@seed, @steps) }
 pub fn SavedGame.number(self) -> GameNumber? { number_of(@seed) }
+
+// However two players came by a number, the same steps bring them the same cards and rhymes.
+pub proof fn a_number_is_one_game(one: SavedGame, other: SavedGame) {
+  require one.number() is not none and one.number() == other.number() and one.steps == other.steps
+  claim identical(one.game(), other.game())
+}
 
 pub type Progress {
   free: SavedGame,
@@ -52,14 +62,17 @@ pub fn Progress.lines_learned(self, rhyme: Rhyme) -> Int { @learned.get(rhyme) e
 
 // `seen` is the free game that the player chose to leave. If another tab has played on or dealt
 // since, that game stays.
-pub fn Progress.deal_free_game(edit self, seen: SavedGame, number: GameNumber) {
+pub fn Progress.deal_free_game(edit self, seen: SavedGame, number: GameNumber, origin: Origin) {
   claim if old @free == seen {
-    identical(self, Progress { ..old self, free: SavedGame { seed: seed_of(number), steps: [] } })
+    identical(self, Progress {
+      ..old self,
+      free: SavedGame { seed: seed_of(number), steps: [], origin },
+    })
   } else {
     identical(self, old self)
   }
 
-  if @free == seen { @free = SavedGame { seed: seed_of(number) } }
+  if @free == seen { @free = SavedGame { seed: seed_of(number), origin } }
 }
 
 // `seen` is the game that the player was looking at. If another tab has moved it on since, the step
@@ -69,16 +82,24 @@ pub fn Progress.take_step(edit self, choice: Choice, seen: SavedGame, step: Step
   spec is_taken = before.saved(choice) == seen and seen.game().allows(step)
 
   claim if is_taken {
-    @saved(choice).seed == seen.seed and @saved(choice).steps == seen.steps + [step]
+    @saved(choice).seed == seen.seed
+      and @saved(choice).steps == seen.steps + [step]
+      and @saved(choice).origin == seen.origin
   } else {
     identical(self, before)
   }
 
-  // A finished game raises the best score to its total, and nothing else raises it.
-  claim if is_taken and @saved(choice).game().is_over() {
+  // A finished game that counts raises the best score to its total, and nothing else raises it.
+  claim if is_taken and seen.origin == :dealt and @saved(choice).game().is_over() {
     @best == max(before.best, @saved(choice).game().total())
   } else {
     @best == before.best
+  }
+
+  // A game that was picked by number never changes the best score or comes to count, whatever this
+  // tab takes it for.
+  claim if before.saved(choice).origin == :picked {
+    @best == before.best and @saved(choice).origin == :picked
   }
 
   // Stepping out puts the lines that were jumped in the book, and nothing else adds to it.
@@ -102,7 +123,7 @@ pub fn Progress.take_step(edit self, choice: Choice, seen: SavedGame, step: Step
   if @saved(choice) != seen or not seen.game().allows(step) { return }
   next = SavedGame { ..seen, steps: seen.steps + [step] }
   game = next.game()
-  if game.is_over() { @best = max(@best, game.total()) }
+  if game.is_over() and next.origin == :dealt { @best = max(@best, game.total()) }
   if step == :step_out {
     lines = game.turn().streak() / line_beats
     @learned[game.rhyme()] = max(@lines_learned(game.rhyme()), lines)

@@ -41,3 +41,37 @@ test "the last seven days that were played are kept, even if the clock jumps abo
   expect days.map(day => progress.saved(:daily(day)).steps.size) == [0, 1, 1, 1, 1, 1, 1, 1]
   expect progress.saved(:free).steps.is_empty()
 }
+
+fn play_safe(edit progress: Progress, choice: Choice) {
+  for _ in 0..3 {
+    run = longest_safe_run(progress.saved(choice).game().turn().board)
+    for step in run[..4].map(move => Step.jump(move)) + [Step.step_out, Step.next_turn] {
+      progress.take_step(choice, progress.saved(choice), step)
+    }
+  }
+}
+
+test "a picked game fills the book, but only a dealt one sets a best" (number: GameNumber) {
+  var progress = Progress(seed_of(number))
+  origin = each(Origin.all)
+  progress.deal_free_game(progress.saved(:free), number, origin)
+  play_safe(edit progress, :free)
+  expect progress.saved(:free).game().total() == 30
+  expect progress.best == if origin == :picked { 0 } else { 30 }
+  expect Rhyme.all.sum(rhyme => progress.lines_learned(rhyme)) == 3
+}
+
+test "the day's game counts while the free game is a picked one" {
+  var progress = Progress(1)
+  progress.deal_free_game(progress.saved(:free), 4821, :picked)
+  play_safe(edit progress, :daily(20878))
+  expect progress.best == 30
+}
+
+test "a tab that still takes a picked game for the one it was dealt can't make it count" {
+  var progress = Progress(seed_of(4821))
+  behind = progress.saved(:free)
+  progress.deal_free_game(behind, 4821, :picked)
+  progress.take_step(:free, behind, any_jump)
+  expect progress.saved(:free) == SavedGame { seed: seed_of(4821), origin: :picked }
+}

@@ -28,10 +28,15 @@ view PracticeResult() {
 
 view GameResult() {
   live total = play.game.total()
+  live about_best = if play.saved.origin == :picked {
+    "A game picked by number doesn't count toward your best."
+  } else {
+    words.against_best(@total, play.progress.best)
+  }
 
   <p class="detail">"{words.turn_headline(play.turn)} {words.turn_detail(play.turn)}"</p>
   <h2>"Final score: {@total}"</h2>
-  <p class="rank">"{words.rank(@total)} {words.against_best(@total, play.progress.best)}"</p>
+  <p class="rank">"{words.rank(@total)} {@about_best}"</p>
   <div class="buttons">
     if play.mode == :daily {
       <button class="chunky gold" autofocus on.click={play.go_on_to_free_play()}>
