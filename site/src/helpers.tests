@@ -88,3 +88,34 @@ pub fn trip_three_times(tab: BrowserTab) {
     if turn < 3 { tab.click("Next turn") }
   }
 }
+
+// Opens the number's box, types this and presses "Deal".
+pub fn deal_number(tab: BrowserTab, typed: Str) {
+  tab.click(css(".pick"))
+  tab.type("Game number", typed)
+  tab.click("Deal")
+}
+
+// Takes a hint, plays its first four cards and steps out, which scores 10.
+pub fn play_safe_turn(tab: BrowserTab) {
+  tab.press("h")
+  for _ in 0..4 { follow_hint(tab) }
+  tab.click("Step out with 10")
+}
+
+pub fn play_safe(tab: BrowserTab) {
+  for turn in 1..=3 {
+    play_safe_turn(tab)
+    if turn < 3 { tab.click("Next turn") }
+  }
+}
+
+// Makes the next jump of the hint that's showing.
+pub fn follow_hint(tab: BrowserTab) {
+  advice = text_of(tab, ".advice")
+  match advice.replace(".", "").replace(",", "").words().list() {
+    ["Hint:", card, "to", "Dot", ..] => play_cards(tab, "<{card}")
+    ["Hint:", card, "to", "Moe", ..] | ["Hint:", "play", card, ..] => play_cards(tab, "{card}>")
+    else => panic("{advice} isn't a hint")
+  }
+}

@@ -9,7 +9,7 @@ import ./rules/game_number { GameNumber, highest_number, seed_of }
 import ./rules/look_back { LookBack }
 import ./rules/lookahead
 import ./rules/practice { Practice }
-import ./rules/progress { Choice, Progress, SavedGame }
+import ./rules/progress { Choice, Origin, Progress, SavedGame }
 import ./rules/turn { Streak }
 import ./sound
 
@@ -92,9 +92,14 @@ pub fn switch_to(mode: Mode) {
   catch_up_with_date()
 }
 
-pub fn deal_free_game(seen: SavedGame) {
-  number = random_number()
-  @kept.change(it => it.deal_free_game(seen, number, :dealt))
+pub fn deal_free_game(seen: SavedGame) { start_free_game(seen, random_number(), :dealt) }
+
+pub fn pick_free_game(seen: SavedGame, number: GameNumber) {
+  start_free_game(seen, number, :picked)
+}
+
+fn start_free_game(seen: SavedGame, number: GameNumber, origin: Origin) {
+  @kept.change(it => it.deal_free_game(seen, number, origin))
   switch_to(:free)
 }
 

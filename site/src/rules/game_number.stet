@@ -1,5 +1,6 @@
 // The number by which a friend can play the same free game.
 import time
+import unicode
 
 pub const highest_number = 999_999
 
@@ -20,6 +21,11 @@ pub fn number_of(seed: Int) -> GameNumber? {
   claim if result is some(number) { seed_of(number) == seed }
 
   if seed > seed_offset { GameNumber.of(seed - seed_offset) } else { none }
+}
+
+// A number that's pasted from a message may come with a space that isn't ASCII.
+pub fn parse_number(typed: Str) -> GameNumber? {
+  GameNumber.of(try unicode.trim(typed).bytes.parse_digits(10))
 }
 
 // Nobody can rehearse a daily game by typing a number.

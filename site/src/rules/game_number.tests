@@ -30,6 +30,31 @@ test number_of {
   Int.min_value() => none
 }
 
+test parse_number {
+  "1"                              => 1
+  "999999"                         => 999_999
+  " 0600123 "                      => 600_123
+  "\u{a0}4821\t"                   => 4821
+  "000000000000000000000000000007" => 7
+  ""                               => none
+  "  "                             => none
+  "0"                              => none
+  "1000000"                        => none
+  "18446744073709551617"           => none
+  "-3"                             => none
+  "+3"                             => none
+  "1.5"                            => none
+  "1e3"                            => none
+  "4,821"                          => none
+  "48 29"                          => none
+  "hen"                            => none
+}
+
+test "any number can be typed, with zeros and spaces" (number: GameNumber, zeros: u8, spaces: u8) {
+  around = " ".repeat(spaces)
+  expect parse_number("{around}{"0".repeat(zeros)}{number}{around}") == number
+}
+
 // People have sent these numbers to their friends, so the cards below must never change.
 test "a number always deals the same cards and rhymes" {
   expect dealt(1) == """

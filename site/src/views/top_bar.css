@@ -1,12 +1,14 @@
-.top { display: flex; flex-wrap: wrap; align-items: center; gap: 0 1.5rem; padding: 0.6rem 0.25rem; }
+.top { display: flex; align-items: center; gap: 0 1.5rem; padding: 0.6rem 0.25rem; }
 
-h1 { display: flex; align-items: center; gap: 0.35em; color: var(--ink); font-size: 1.55rem; font-weight: 800; }
+h1 { display: flex; align-items: center; gap: 0.35em; color: var(--ink); font-size: 1.55rem; font-weight: 800; line-height: 1; }
 h1 img { width: 1.6em; height: 1.6em; }
 
-.modes { display: flex; align-items: center; gap: 0.75rem; }
-.tools { display: flex; margin-left: auto; }
+.modes { flex: none; display: flex; align-items: center; gap: 0.75rem; }
+.deals { display: flex; gap: 0.25rem; }
+.tools { flex: none; display: flex; margin-left: auto; }
 .ghost { background: none; color: var(--ink); }
 .ghost:hover { background: #efe0bd; }
+.pick { border-radius: 2rem; box-shadow: inset 0 0 0 2px #e0cd9f; }
 
 @media (width < 72rem) {
   .tools span { display: none; }
@@ -19,13 +21,25 @@ h1 img { width: 1.6em; height: 1.6em; }
 }
 
 @media (width < 46rem) {
+  .top { flex-wrap: wrap; }
   h1 { margin-right: 0; }
-  .modes { flex-wrap: wrap; order: 1; justify-content: space-between; gap: 0; width: 100%; }
+  .modes { flex-wrap: wrap; order: 1; justify-content: space-between; gap: 0.25rem 0; width: 100%; }
   .modes .ghost { padding-inline: 0.25rem; }
+  .modes .pick { padding-inline: 0.75rem; }
 }
 
 @media (orientation: landscape) and (width < 62rem) and (height < 30rem) {
   .top { flex-wrap: nowrap; gap: 0.5rem; height: 2.6rem; padding: 0; }
-  h1 { margin-right: 0; font-size: clamp(0.75rem, 2.2vw, 1.1rem); line-height: 1; }
-  .modes { flex: none; flex-wrap: nowrap; order: 0; gap: 0.25rem; width: auto; }
+  h1 { margin-right: 0; font-size: clamp(0.75rem, 2.2vw, 1.1rem); }
+  .modes { flex-wrap: nowrap; order: 0; gap: 0.25rem; width: auto; }
+}
+
+/* Free play's two buttons have to share the one row with all the rest. */
+@media (46rem <= width < 52rem), (orientation: landscape) and (width < 52rem) and (height < 30rem) {
+  .modes :global(button) { font-size: clamp(0.75rem, 2.1vw, 0.9rem); }
+  .modes :global([role="tab"]) { padding-inline: 1.4vw; }
+  .deals :global(svg) { display: none; }
+  .modes .ghost { padding-inline: 0.2rem; }
+  .modes .pick { padding-inline: 0.45rem; }
+  .tools button { padding-inline: 1.3vw; }
 }

@@ -4,11 +4,14 @@ import icons { Icon }
 import widgets/dialog
 import widgets/tabs
 import ../play { Mode }
+import ../rules/game_number { GameNumber }
 import ../sound
 import ./help { Help }
+import ./number_box { NumberBox }
 import ./rhyme_book { RhymeBook }
 
-action ask_for_new_game() {
+// With no number, the game is drawn at random.
+action ask_for_new_game(picked: GameNumber?) {
   skip if running
 
   asked_about = play.saved
@@ -22,7 +25,11 @@ action ask_for_new_game() {
     if not is_sure { return }
   }
 
-  play.deal_free_game(asked_about)
+  if picked is some(number) {
+    play.pick_free_game(asked_about, number)
+  } else {
+    play.deal_free_game(asked_about)
+  }
 }
 
 fn show_real_game() {
@@ -33,6 +40,12 @@ fn show_real_game() {
 pub view TopBar() {
   var is_help_open = false
   var is_book_open = false
+  var is_box_open = false
+
+  fn pick(number: GameNumber) {
+    @is_box_open = false
+    ask_for_new_game(number)
+  }
 
   <header class="top">
     <h1>
@@ -55,9 +68,23 @@ pub view TopBar() {
         }
       </tabs.Tabs>
       if play.mode == :free {
-        <button class="ghost" disabled={play.practice is not none} on.click={ask_for_new_game()}>
-          <Icon name={icons.shuffle}/>"New game"
-        </button>
+        <div class="deals">
+          <button
+            class="ghost pick"
+            aria-haspopup="dialog"
+            disabled={play.practice is not none}
+            on.click={@is_box_open = true}
+          >
+            if play.saved.number() is some(number) { "Game {number}" } else { "Pick a game" }
+          </button>
+          <button
+            class="ghost"
+            disabled={play.practice is not none}
+            on.click={ask_for_new_game(none)}
+          >
+            <Icon name={icons.shuffle}/>"New game"
+          </button>
+        </div>
       }
     </div>
     <div class="tools">
@@ -74,6 +101,9 @@ pub view TopBar() {
       </button>
     </div>
   </header>
+  if @is_box_open {
+    <NumberBox on.pick={pick(value)} on.close={@is_box_open = false}/>
+  }
   if @is_book_open { <RhymeBook on.close={@is_book_open = false}/> }
   if @is_help_open { <Help on.close={@is_help_open = false}/> }
 }
