@@ -2,10 +2,11 @@ import random { Rng }
 import test_tabs { BoundingBox, BrowserTab, css, open_tab, wait }
 import ./helpers {
   first_line, hand, open_free_game, open_saved, pick, play_cards, second_line, text_of,
-  play_whole_game, try_from,
+  play_whole_game, try_from, deal_number, play_safe_turn,
 }
 import ./rules/board { Move, Side }
 import ./rules/game { Game, Step }
+import ./rules/game_number { seed_of }
 import ./rules/lookahead { longest_safe_run, safe_beats }
 
 with test_tabs
@@ -166,6 +167,10 @@ fn misplaced(tab: BrowserTab, width: Int, height: Int) -> List<Text> {
     if tab.is_enabled(css("#card-0")) { parts.push(".counter") }
   }
 
+  faults_among(tab, parts, width, height)
+}
+
+fn faults_among(tab: BrowserTab, parts: [Text], width: Int, height: Int) -> List<Text> {
   var faults = List<Text>(), placed = List<(Text, BoundingBox)>()
   for part in parts {
     for box in tab.bounding_boxes(css(part)) {
@@ -266,6 +271,42 @@ test "nor does the day's final screen when it has the longest words, after a tum
   expect misplaced_sideways(tab) == []
 }
 
+test "nor does a picked game, from its first screen to its last, after a tumble" {
+  set_time_limit(120s)
+  tab = open_free_game(1)
+  tab.set_reduced_motion(true)
+  tab.resize(667, 375)
+  deal_number(tab, "999999")
+  expect tab.is_enabled("Game 999999") and misplaced_sideways(tab) == []
+  for _ in 0..2 {
+    play_safe_turn(tab)
+    tab.click("Next turn")
+  }
+
+  play_cards(tab, "13>")
+  tab.click("Take the tumble")
+  expect tab.has_text(css(".rank"), "doesn't count") and misplaced_sideways(tab) == []
+}
+
+test "the top bar has room for the longest number, and its box fits, at every size" {
+  set_time_limit(120s)
+  tab = open_free_game(seed_of(999_999))
+  tab.set_reduced_motion(true)
+  sizes = [(320, 568), (390, 800), (568, 320), (667, 375), (736, 800), (832, 800), (1152, 700)]
+  for (width, height) in sizes {
+    tab.resize(width, height)
+    expect faults_among(tab, [".top h1", ".top button"], width, height) == []
+    tab.click("Game 999999")
+    tab.click("Deal")
+    expect faults_among(tab, ["dialog :is(label, p, button)"], width, height) == []
+    for part in ["html", ".top", "h1", "[role=tablist]", ".pick", "dialog"] {
+      expect not tab.overflows_horizontally(css(part))
+    }
+
+    tab.click("Cancel")
+  }
+}
+
 fn misplaced_sideways(tab: BrowserTab) -> List<Text> {
   var faults = List<Text>()
   for (width, height) in [(568, 320), (667, 331), (844, 340), (956, 440), (667, 375)] {
@@ -314,10 +355,11 @@ test "clicking about at random never breaks the page" {
 }
 
 // The rules are proved, but no claim covers the way from them to the screen and back. A game
-// takes seconds, so these are a few of the seeds that free play can deal, from least to greatest.
+// takes seconds, so these are a few of the seeds that free play has ever dealt, from least to
+// greatest.
 test "the page keeps in step with the rules through a whole game" {
   set_time_limit(120s)
-  seed = each(0, 427, 65_536, 1_234_567_890, 1_999_999_999)
+  seed = each(0, 427, 65_536, 1_234_567_890, 1_999_999_999, seed_of(999_999))
   tab = open_free_game(seed)
   var game = Game(seed), rng = random.new(seed)
   expect_shown(tab, game)
