@@ -31,6 +31,10 @@ pub view Help(on.close) {
         <b>"Look back, and practise. "</b>
         "When a turn is over, press “Look back” or its box on the scorecard. You'll see any slip that lost a safe line, and the most that the deal could score. “Try from here” lets you practise from any beat, with free hints. A practice scores nothing."
       </li>
+      <li>
+        <b>"Play a friend's game. "</b>
+        "Each new free game has a number. In free play, press its button and type a friend's number to get the same cards. A game picked by number doesn't count toward your best."
+      </li>
     </ol>
     <details class="wide-only">
       <summary>"Keyboard"</summary>

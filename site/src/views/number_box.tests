@@ -236,3 +236,9 @@ test "a tab that's behind doesn't pick over a free game that another has begun" 
   deal_number(tab, "482913")
   expect hand(tab) == ["8", "9", "10", "16", "17"] and tab.is_visible("Hint (2)")
 }
+
+test "How to play mentions game numbers" {
+  tab = open_new()
+  tab.click("How to play")
+  expect ["type a friend's number", not_counted].all(words => tab.has_text(css(".help"), words))
+}
