@@ -10,15 +10,11 @@ pub type GameNumber = Int where 1 <= it <= highest_number
 // had numbers. A change here changes the cards of every number.
 const seed_offset = 2_000_000_000
 
-pub fn seed_of(number: GameNumber) -> Int {
-  claim number_of(result) == number
-
-  seed_offset + number
-}
+pub fn seed_of(number: GameNumber) -> Int { seed_offset + number }
 
 pub fn number_of(seed: Int) -> GameNumber? {
-  // A number that's shown always leads back to the seed that it was shown for.
-  claim if result is some(number) { seed_of(number) == seed }
+  // A number is shown for its own seed, and for no other.
+  claim every number: GameNumber { (result == number) == (seed == seed_of(number)) }
 
   if seed > seed_offset { GameNumber.of(seed - seed_offset) } else { none }
 }

@@ -72,6 +72,9 @@ pub fn Progress.deal_free_game(edit self, seen: SavedGame, number: GameNumber, o
     identical(self, old self)
   }
 
+  // The player sees the number that was drawn or typed.
+  claim if old @free == seen { @free.number() == number }
+
   if @free == seen { @free = SavedGame { seed: seed_of(number), origin } }
 }
 
