@@ -58,6 +58,8 @@ number is on a button and in its copied result. The button opens a box in which 
   your best score.
 - A free game that was saved before there were numbers has none, and still counts. Its button reads
   "Pick a game".
+- A new browser's first free game isn't saved until you play or deal something, so until then a
+  reload draws another number.
 - The box takes the digits 0 to 9, with any leading zeros and any kind of space around them. A sign
   or a comma is refused. A good number closes the box, even if you then choose "Keep playing".
 
@@ -117,9 +119,14 @@ what reaches the browser's storage.
   ended (game.stet).
 - You're never dealt a 1 or a 20. In a turn, neither you nor the turners are dealt three of a number
   (dealer.stet).
-- Your best score rises to a finished game's total if that's higher. Stepping out puts the lines
-  that you jumped in the rhyme book, if it had fewer. No other step changes either, and nor does
-  dealing a free game (progress.stet).
+- Your best score rises to a finished game's total if that's higher, unless you picked the game by
+  number. Stepping out puts the lines that you jumped in the rhyme book, if it had fewer. No other
+  step changes either, and nor does dealing a free game (progress.stet).
+- No step of a game that's marked as picked changes your best score or takes the mark off, even from
+  a tab that's behind (progress.stet). That "Deal" marks it, and "New game" doesn't, is only tested.
+- A new free game has the number that it was dealt for, and no steps. Two games with the same number
+  and steps have the same cards and rhymes, whether drawn or picked, and no daily game has a number
+  (game_number.stet, progress.stet).
 - A step that the game allows is added to that game's saved steps, unless another tab has moved it
   on. The other games stay as they were, except that an eighth day pushes out the one that was
   played longest ago (progress.stet).
@@ -160,7 +167,11 @@ tested: generated games have to come back as they were played.
 
 ## What's only tested
 
-- That a seed goes on dealing the same cards, and that every rhyme has words for each beat.
+- That a seed goes on dealing the same cards, and that every rhyme has words for each beat. Every
+  card of games 1, 482913 and 999999 is written out in a test, which a change to the shuffle fails.
+- The number's button and box: what may be typed, the question before a game is given up, that the
+  game's keys do nothing there, and that they fit from 320 pixels up. That a free game from before
+  there were numbers comes back and counts.
 - That the daily game follows your own midnight, east or west of Greenwich, and can be played once.
 - Saving, which covers a reload, two tabs, a tab that's behind, damaged data and storage that's
   full, and that the page keeps your best score and your book when it deals a free game.
@@ -176,7 +187,7 @@ tested: generated games have to come back as they were played.
   (views/queues.tests).
 - That the par comes within two seconds. test/par_in_time.mjs times it in the built site, on the
   slowest of 4.5 million deals, which takes about a sixth of a second, and on a stalled network.
-  Free play has six billion deals, and no claim limits the time for all of them.
+  The numbered games have three million other deals, and no claim limits the time for them.
 - What a look back and a practice show, by mouse, keyboard and touch, and each way of leaving one.
   That midnight and another tab don't interrupt them, and that pressing their buttons at random
   changes neither what's saved nor the copied result. That a look back fits 320 pixels, and that a
