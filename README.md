@@ -89,9 +89,16 @@ Hints are free, and nothing is scored or saved.
 
 ## What's proved
 
-These hold for all cards and moves. The claims are in site/src/rules/, words.stet, sound.stet and
-play.stet, and they stop there: none is about what the page draws, which rule a button calls, or
-what reaches the browser's storage.
+These hold for all cards and moves. A *step* is playing a card, stepping out, taking a hint or going
+on to the next turn. The claims are in site/src/rules/, words.stet, sound.stet and play.stet. Two
+things that all the rules rely on are only tested:
+
+- **The page's use of them:** which rule a button calls, what it hands to that rule, what's drawn,
+  and what reaches the browser's storage.
+- **Rebuilding a game from its seed and steps,** which the page does after every step and on a
+  reload (`replay`). The cards, hints and scores that you see all come from that.
+
+### Playing
 
 - A jump succeeds exactly when the card is strictly between the two ropes, whichever is higher. Any
   other card trips you (card.stet, turn.stet).
@@ -119,28 +126,38 @@ what reaches the browser's storage.
   ended (game.stet).
 - You're never dealt a 1 or a 20. In a turn, neither you nor the turners are dealt three of a number
   (dealer.stet).
-- Your best score rises to a finished game's total if that's higher, unless you picked the game by
-  number. Stepping out puts the lines that you jumped in the rhyme book, if it had fewer. No other
+- With the sound switched off, no jump, step out or trip plays a note (sound.stet).
+
+### Your best score, game numbers and saving
+
+- Your best score rises to a finished game's total if that's higher, unless the game is marked as
+  picked. Stepping out puts the lines that you jumped in the rhyme book, if it had fewer. No other
   step changes either, and nor does dealing a free game (progress.stet).
-- No step of a game that's marked as picked changes your best score or takes the mark off, even from
-  a tab that's behind (progress.stet). That "Deal" marks it, and "New game" doesn't, is only tested.
-- A new free game has the number that it was dealt for, and no steps. Two games with the same number
-  and steps have the same cards and rhymes, whether drawn or picked, and no daily game has a number
-  (game_number.stet, progress.stet).
+- No step of a game that's marked as picked changes your best score or takes the mark off
+  (progress.stet). That "Deal" marks it, that "New game" doesn't, and that the mark is saved are
+  only tested. A tab that's still running the page from before there were numbers drops the mark
+  when it saves, and the game then counts.
+- A new free game starts from its beginning, with the number that was drawn or typed. No daily game
+  has a number (game_number.stet, progress.stet).
+- The same number and the same steps bring the same cards and rhymes, whether the number was drawn
+  or typed (progress.stet). That they stay the same in a later version of the page is only tested.
 - A step that the game allows is added to that game's saved steps, unless another tab has moved it
   on. The other games stay as they were, except that an eighth day pushes out the one that was
   played longest ago (progress.stet).
 - A new free game replaces only the one that the tab was showing. If another tab has played on or
   dealt since, nothing changes (progress.stet).
-- With the sound switched off, no jump, step out or trip plays a note (sound.stet).
+
+### Looking back and practice
+
 - A turn has a look back exactly when it's over, and that holds nothing of any other turn. It has a
   row for each jump and one for the end, with the cards and the counter as they stood (turn.stet,
   look_back.stet).
-- A jump is marked as a slip exactly when some safe run finished the line and none began with that
-  move. A trip is marked exactly when some safe run finished the line. The move that's offered is
-  safe, and is the lowest such card, to Dot before Moe (verdict.stet).
-- The verdict follows the rule above, and has the right beat, pot and counter (verdict.stet). Its
-  wording is only tested.
+- A jump is marked as a slip exactly when a safe run could have finished the line, but not one that
+  began with that move. A trip is marked exactly when a safe run could have finished the line. The
+  move that's offered begins such a run, with the lowest card that does, to Dot before Moe
+  (verdict.stet).
+- The verdict follows the rule under "Looking back", and has the right beat, pot and counter
+  (verdict.stet). Its wording is only tested.
 - Two turns that looked the same at every beat get the same rows, slips and verdict, whatever was
   hidden (look_back.stet).
 - Some play of the deal makes the jumps that are shown and scores the par, and no play scores more
@@ -151,9 +168,6 @@ what reaches the browser's storage.
   last until the line ends, and never run out (practice.stet).
 - The function that saves a step is never called during a practice (play.stet). That nothing else in
   a look back or a practice changes what's saved is only tested.
-
-The claims about saving take a game to be whatever `replay` makes of its seed and steps, which is only
-tested: generated games have to come back as they were played.
 
 ## What's checked in other ways
 
@@ -167,6 +181,7 @@ tested: generated games have to come back as they were played.
 
 ## What's only tested
 
+- That generated games come back from their seeds and steps as they were played.
 - That a seed goes on dealing the same cards, and that every rhyme has words for each beat. Every
   card of games 1, 482913 and 999999 is written out in a test, which a change to the shuffle fails.
 - The number's button and box: what may be typed, the question before a game is given up, that the
