@@ -1,5 +1,8 @@
-import test_tabs { css, open_tab, wait }
-import ../helpers { first_line, open_free_game, open_saved, pick, play_cards, second_line, text_of }
+import test_tabs { BrowserTab, css, open_tab, wait }
+import ../helpers {
+  deal_number, first_line, open_free_game, open_saved, pick, play_cards, second_line, text_of,
+  try_from,
+}
 
 with test_tabs
 
@@ -16,12 +19,13 @@ test "a hint spells out a safe run, follows the play, and goes at the end of the
 }
 
 // Dot has 7, 17 and 18, Moe has 10, 19 and 14, and the hand is 8, 9, 10, 16 and 17.
-test "a hint has five moves when the counter says 5" {
+test "a hint stops at the line's end when the counter says 5" {
   tab = open_free_game(2)
   expect text_of(tab, ".count") == "5 safe beats"
   tab.click("Hint (3)")
-  expect text_of(tab, ".advice") == "Hint: 8 to Moe, 10 to Moe, 9 to Dot, 16 to Dot, then 17."
-  expect text_of(tab, ".hand button") == "8 1 → | 9 ← 3 | 10 2 → | 16 ← 4 | 17 5"
+  expect text_of(tab, ".advice")
+    == "Hint: 8 to Moe, 10 to Moe, 9 to Dot, then 16 to Dot. That finishes the line."
+  expect text_of(tab, ".hand button") == "8 1 → | 9 ← 3 | 10 2 → | 16 ← 4 | 17"
 }
 
 test "once three hints are spent, neither a new turn nor a reload brings another" {
@@ -101,5 +105,53 @@ test "a hint that can finish the next line has no warning" {
   tab.reload()
   play_cards(tab, "<7 <3 7> 10>")
   tab.click("Hint (3)")
-  expect text_of(tab, ".advice") == "Hint: 19 to Dot, 8 to Moe, 17 to Moe, 12 to Dot, then 8."
+  expect text_of(tab, ".advice")
+    == "Hint: 19 to Dot, 8 to Moe, 17 to Moe, then 12 to Dot. That finishes the line."
+}
+
+const seven_beats = "4> 12> 17> 5> 15> 3> 3>"
+
+test "a hint doesn't go on into a line that it can't finish, after a reload or in a practice" {
+  tab = open_saved(`{"free": {"seed": 1}}`)
+  play_cards(tab, seven_beats)
+  tab.click("Hint (3)")
+  shown = "2 safe beats | Hint: 14 to Dot. That finishes the line. | 14 ← 1"
+  parts = ".count, .advice, .hand button:has(.order)"
+  expect text_of(tab, parts) == shown
+  tab.reload()
+  expect text_of(tab, parts) == shown
+  play_cards(tab, "<14")
+  expect text_of(tab, ".advice")
+    == "Line done! Step out with 36, or pick a card and go 4 more beats for 78."
+
+  tab.click("Step out with 36")
+  tab.click("Look back")
+  try_from(tab, 8)
+  tab.click("Hint (free)")
+  expect text_of(tab, parts) == shown
+}
+
+fn open_482913() -> BrowserTab {
+  tab = open_free_game(1)
+  deal_number(tab, "482913")
+  tab
+}
+
+test "a hint stops at the line's end at each beat that it shows" {
+  tab = open_482913()
+  tab.click("Hint (3)")
+  expect text_of(tab, ".advice")
+    == "Hint: 3 to Moe, 16 to Moe, 4 to Dot, then 14 to Dot. That finishes the line."
+  expect text_of(tab, ".hand button") == "3 1 → | 4 ← 3 | 5 | 14 ← 4 | 16 2 →"
+  expect text_of(tab, ".count") == "5 safe beats"
+  play_cards(tab, "3> 16>")
+  expect text_of(tab, ".advice") == "Hint: 7 to Moe, then 5 to Moe. That finishes the line."
+}
+
+test "a hint whose run finishes the following line too is shown whole" {
+  tab = open_482913()
+  play_cards(tab, "3> <4 <7")
+  tab.click("Hint (3)")
+  expect text_of(tab, ".advice") == "Hint: 16 to Moe, 5 to Dot, 16 to Dot, 10 to Moe, then 14."
+  expect tab.count(css(".order")) == 5 and text_of(tab, ".order:not(.left, .right)") == "5"
 }
