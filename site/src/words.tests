@@ -51,9 +51,13 @@ test "a hint leaves a player in the middle of a line only after a warning" (seed
     (turn, run) = (hinted.turn(), hinted.hint())
     said = advice(turn, none, safe_beats(turn.board), run)
 
-    var followed = copy turn
-    for move in run[..min(run.size, 4)] { followed.jump(move) }
-    if turn.can_step_out() and not followed.can_step_out() {
+    var followed = copy turn, could_have_left = false
+    for move in run {
+      if followed.can_step_out() { could_have_left = true }
+      followed.jump(move)
+    }
+
+    if could_have_left and not followed.can_step_out() {
       expect said.ends_with(
         ". That's only {followed.streak() - turn.streak()} of the 4 beats you need, so going on risks your {turn.pot()}. You can step out now."
       )

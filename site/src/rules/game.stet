@@ -88,6 +88,11 @@ pub fn Game.hint(self) -> List<Move> {
 
 // A longest safe run, as far as the end of the rhyme.
 pub fn run_to_show(turn: Turn) -> List<Move> {
+  // If it leads past a chance to step out, it goes on to another.
+  claim every jumps in 1..result.size {
+    if (turn.streak() + jumps) % 4 == 0 { (turn.streak() + result.size) % 4 == 0 }
+  }
+
   run = longest_safe_run(turn.board)
   run[..min(run.size, rhyme_beats - turn.streak())]
 }
