@@ -39,6 +39,8 @@ The brief in SPEC.md is loose, and these rules fill it in.
   count on a face-down leftover that you might remember, or stop at the end of the rhyme.
 - A game has three hints. Each shows a longest safe run, until the end of that line. If you may
   step out and the run is shorter than four beats, the hint says so, and what going on would risk.
+- A run that goes past the line's end, but doesn't finish the following line, is shown only as far
+  as the line's end. Its last card then has a side too, and the hint adds "That finishes the line."
 - The daily game follows your own calendar, and can be played once. A tab that's left open overnight
   lets you finish the old day's game, even if it's reloaded, but a new tab has the new day's. A
   game that's finished or untouched gives way when you come back to the tab or press "Today's game".
@@ -109,9 +111,12 @@ things that all the rules rely on are only tested:
 - The safe-beats counter is the length of a run that your hand can make against the face-up cards,
   and there's no longer one. Every jump of that run succeeds, whatever is face down and whatever you
   draw. It's 5 at most, and it's 0 exactly when no card fits (lookahead.stet).
-- A hint's run is safe in the same way, and is as long as the counter says unless the rhyme ends
-  sooner. A game starts with three hints, each one that's shown uses one up, and none comes back.
-  A hint lasts until its line or its turn ends (game.stet).
+- A hint's run is safe in the same way. It's as long as the counter says, except that it stops at
+  the rhyme's end, and at the line's end if it would end partway through the following line. A hint
+  that leads you past a later chance to step out goes on to another (hint.stet). That the advice
+  and the badges name just those moves is only tested.
+- A game starts with three hints, each one that's shown uses one up, and none comes back. A hint
+  lasts until its line or its turn ends (game.stet).
 - A hint ends with "You can step out now." exactly when you may step out and its run is shorter than
   four beats. Whenever you may step out and haven't picked up a card, the advice mentions it, unless
   it's a hint that finishes the next line (words.stet). The rest of the warning, with its count of
@@ -164,8 +169,8 @@ things that all the rules rely on are only tested:
   (par.stet, look_back.stet). That it doesn't matter which card of a pair you pick, when you follow
   those jumps, is only tested.
 - A practice starts as the turn stood at that row, with the same hidden cards and draws, and "Try
-  again" goes back there. It jumps, trips and steps out by a game's rules. Its hints are safe runs,
-  last until the line ends, and never run out (practice.stet).
+  again" goes back there. It jumps, trips and steps out by a game's rules. Its hints show what a
+  game's would, last until the line ends, and never run out (practice.stet).
 - The function that saves a step is never called during a practice (play.stet). That nothing else in
   a look back or a practice changes what's saved is only tested.
 

@@ -1,5 +1,6 @@
 // What the page says about the state of play.
 import ./rules/board { Board, Move, Side, Slot }
+import ./rules/hint { Hint }
 import ./rules/rhymes { Rhyme }
 import ./rules/turn { Jump, Turn, line_beats, pot_after, rhyme_beats }
 import ./rules/verdict { Deed, Verdict }
@@ -23,21 +24,21 @@ pub fn next_ropes(board: Board, side: Side) -> Text {
 }
 
 // What to do now, in a turn that isn't over.
-pub fn advice(turn: Turn, chosen: Slot?, safe_beats: Int, hint: [Move]) -> Text {
+pub fn advice(turn: Turn, chosen: Slot?, safe_beats: Int, hint: Hint) -> Text {
   // A hint warns exactly when the player may step out and its run can't finish the next line.
-  spec shows_hint = turn.can_jump() and chosen is none and not hint.is_empty()
+  spec shows_hint = turn.can_jump() and chosen is none and not hint.moves.is_empty()
   claim if shows_hint {
-    result.ends_with("You can step out now.") == (turn.can_step_out() and hint.size < 4)
+    result.ends_with("You can step out now.") == (turn.can_step_out() and hint.moves.size < 4)
   }
 
   // A player who could take the pot is told so, unless they're shown a way through the next line.
-  claim if turn.can_step_out() and chosen is none and hint.size < 4 {
+  claim if turn.can_step_out() and chosen is none and hint.moves.size < 4 {
     result.contains("Step out") or result.contains("step out")
   }
 
   if not turn.can_jump() { return "That's the whole rhyme! Step out and take a bow." }
   if chosen is some(slot) { return about_card(turn.board, slot) }
-  if not hint.is_empty() { return about_hint(turn, hint) }
+  if not hint.moves.is_empty() { return about_hint(turn, hint) }
   if turn.can_step_out() { return about_next_line(turn, safe_beats) }
   if safe_beats == 0 { return "Uh-oh. Nothing in your hand is {gap(turn.board)}." }
   "Pick a card {gap(turn.board)}."
@@ -52,20 +53,27 @@ fn about_card(board: Board, slot: Slot) -> Text {
   }
 }
 
-fn about_hint(turn: Turn, run: [Move]) -> Text {
-  hint = "Hint: {spell_out(turn.board, run)}."
-  if turn.can_step_out() and run.size < line_beats {
-    return "{hint} That's only {run.size} of the {line_beats} beats you need, so going on risks your {turn.pot()}. You can step out now."
+fn about_hint(turn: Turn, hint: Hint) -> Text {
+  run = "Hint: {spell_out(turn.board, hint)}."
+  beats = hint.moves.size
+  if turn.can_step_out() and beats < line_beats {
+    return "{run} That's only {beats} of the {line_beats} beats you need, so going on risks your {turn.pot()}. You can step out now."
   }
 
-  if run.size == 1 { "{hint} That's as far as the safe run goes." } else { hint }
+  if hint.is_cut_short { return "{run} That finishes the line." }
+  if beats == 1 { "{run} That's as far as the safe run goes." } else { run }
 }
 
-// The last card of a run has no side, since the run ends there either way.
-fn spell_out(board: Board, run: [Move]) -> Text {
-  steps = run[..run.size - 1].map(move => "{board.hand[move.slot]} to {turner_name(move.side)}")
-  last_card = board.hand[run[run.size - 1].slot]
-  if steps.is_empty() { "play {last_card}" } else { "{steps.join(", ")}, then {last_card}" }
+fn spell_out(board: Board, hint: Hint) -> Text {
+  last = hint.moves.size - 1
+  card = board.hand[hint.moves[last].slot]
+  ending = match hint.side_of(last) {
+    some(side) => "{card} to {turner_name(side)}"
+    none => if last == 0 { "play {card}" } else { "{card}" }
+  }
+
+  steps = hint.moves[..last].map(move => "{board.hand[move.slot]} to {turner_name(move.side)}")
+  if steps.is_empty() { ending } else { "{steps.join(", ")}, then {ending}" }
 }
 
 fn about_next_line(turn: Turn, safe_beats: Int) -> Text {
@@ -113,7 +121,7 @@ pub proof fn hidden_cards_change_no_words(
   other: Turn,
   chosen: Slot?,
   safe_beats: Int,
-  hint: [Move],
+  hint: Hint,
 ) {
   require one.board.sight() == other.board.sight()
   require one.jumps == other.jumps and one.stage == other.stage

@@ -11,11 +11,12 @@ fn cornered(jumps: Int) -> Turn {
 }
 
 test "a player who can't make another jump is told to step out, and not to go on" {
-  expect advice(cornered(4), none, 0, []) == "Line done, and nothing fits the next gap. Step out!"
+  expect advice(cornered(4), none, 0, Hint {})
+    == "Line done, and nothing fits the next gap. Step out!"
 }
 
 test "a card that fits gets no warning" {
-  expect advice(cornered(0), 0, 3, [])
+  expect advice(cornered(0), 0, 3, Hint {})
     == "9 fits. Now give it to Dot or Moe, and their queue moves up."
 }
 
@@ -48,8 +49,8 @@ test "a hint leaves a player in the middle of a line only after a warning" (seed
   while game.turn().can_jump() and safe_beats(game.turn().board) > 0 {
     var hinted = copy game
     hinted.apply(:hint)
-    (turn, run) = (hinted.turn(), hinted.hint())
-    said = advice(turn, none, safe_beats(turn.board), run)
+    (turn, run) = (hinted.turn(), hinted.hint().moves)
+    said = advice(turn, none, safe_beats(turn.board), hinted.hint())
 
     var followed = copy turn, could_have_left = false
     for move in run {

@@ -4,9 +4,10 @@ import json { Json }
 import random
 import ./board { Move }
 import ./dealer
-import ./lookahead { is_safe_run, longest_safe_run, none_played, safe_beats }
+import ./hint { Hint }
+import ./lookahead { is_safe_run, none_played, safe_beats }
 import ./rhymes { Rhyme }
-import ./turn { Turn, line_beats, rhyme_beats }
+import ./turn { Turn, line_beats }
 
 pub const turns_in_game = 3
 pub const hints_in_game = 3
@@ -75,26 +76,12 @@ pub fn Game.total(self) -> Int {
 
 pub fn Game.is_hinted(self) -> Bool { @turn().can_jump() and @turn().streak() < @hinted_until }
 
-// The run to show while a hint lasts.
-pub fn Game.hint(self) -> List<Move> {
-  claim is_safe_run(@turn().board.sight(), result, none_played, 0, 0)
+// It has no moves unless a hint has been taken, and still lasts.
+pub fn Game.hint(self) -> Hint {
+  claim is_safe_run(@turn().board.sight(), result.moves, none_played, 0, 0)
+  claim result == if @is_hinted() { Hint.of(@turn()) } else { Hint {} }
 
-  // It's as long as the counter says, unless the rhyme ends sooner.
-  claim result.size
-    == if @is_hinted() { min(safe_beats(@turn().board), 16 - @turn().streak()) } else { 0 }
-
-  if @is_hinted() { run_to_show(@turn()) } else { [] }
-}
-
-// A longest safe run, as far as the end of the rhyme.
-pub fn run_to_show(turn: Turn) -> List<Move> {
-  // If it leads past a chance to step out, it goes on to another.
-  claim every jumps in 1..result.size {
-    if (turn.streak() + jumps) % 4 == 0 { (turn.streak() + result.size) % 4 == 0 }
-  }
-
-  run = longest_safe_run(turn.board)
-  run[..min(run.size, rhyme_beats - turn.streak())]
+  if @is_hinted() { Hint.of(@turn()) } else { Hint {} }
 }
 
 pub fn Game.allows(self, step: Step) -> Bool {

@@ -1,6 +1,7 @@
 // A finished turn, put back on the table. It has no part in any game, so it can't change one.
 import ./board { Move }
-import ./game { Step, run_to_show }
+import ./game { Step }
+import ./hint { Hint }
 import ./look_back { LookBack }
 import ./lookahead { is_safe_run, none_played, safe_beats }
 import ./rhymes { Rhyme }
@@ -36,12 +37,11 @@ pub fn Practice.try_again(edit self) {
 
 fn Practice.is_hinted(self) -> Bool { @turn.can_jump() and @turn.streak() < @hinted_until }
 
-pub fn Practice.hint(self) -> List<Move> {
-  claim is_safe_run(@turn.board.sight(), result, none_played, 0, 0)
-  claim result.size
-    == if @is_hinted() { min(safe_beats(@turn.board), 16 - @turn.streak()) } else { 0 }
+pub fn Practice.hint(self) -> Hint {
+  claim is_safe_run(@turn.board.sight(), result.moves, none_played, 0, 0)
+  claim result == if @is_hinted() { Hint.of(@turn) } else { Hint {} }
 
-  if @is_hinted() { run_to_show(@turn) } else { [] }
+  if @is_hinted() { Hint.of(@turn) } else { Hint {} }
 }
 
 pub fn Practice.allows(self, step: Step) -> Bool {

@@ -61,11 +61,8 @@ pub view HandCard(slot: Slot) {
     on.click={if event.click_count == 0 or not @was_swiped { play.choose(slot) }}
   >
     <b>"{@card}"</b>
-    if play.hint.find_where(move => move.slot == slot) is some(order) {
-      <HintBadge
-        order={order}
-        side={if order + 1 < play.hint.size { some(play.hint[order].side) } else { none }}
-      />
+    if play.hint.moves.find_where(move => move.slot == slot) is some(order) {
+      <HintBadge order={order} side={play.hint.side_of(order)}/>
     }
   </button>
 }
