@@ -1,5 +1,5 @@
-import test_tabs { BrowserTab, open_blank_tab, open_tab }
-import ../helpers { hand, text_of }
+import test_tabs { BrowserTab, css, open_blank_tab, open_tab }
+import ../helpers { first_line, hand, play_cards, second_line, text_of }
 
 with test_tabs
 
@@ -39,4 +39,57 @@ test "a finger's swipe plays the card, unless it's interrupted" {
   tab.finger_move("4, fits", 130.0, 40.0)
   tab.finger_up()
   expect hand(tab) == ["2", "5", "12", "13", "17"]
+}
+
+// The hand is 2, 2, 14, 14 and 19, and the pot is 36.
+fn open_phone_at_36() -> BrowserTab {
+  tab = open_blank_tab()
+  tab.add_touch_screen()
+  tab.store(:local, "sound", "false")
+  tab.set_reduced_motion(true)
+  tab.resize(390, 844)
+  tab.visit("/")
+  play_cards(tab, "{first_line} {second_line}")
+  tab
+}
+
+fn card_at(position: Int) -> Text { css(".hand button:nth-of-type({position})") }
+
+fn expect_nothing_played(tab: BrowserTab) {
+  expect hand(tab) == ["2", "2", "14", "14", "19"] and text_of(tab, ".pot") == "36"
+  expect text_of(tab, ".hand [aria-pressed=true], .dragged") == ""
+}
+
+fn expect_one_finger_plays(tab: BrowserTab) {
+  tab.finger_down(card_at(3), 30.0, 40.0)
+  tab.finger_move(card_at(3), -40.0, 40.0)
+  tab.finger_up()
+  expect text_of(tab, ".pot") == "45"
+}
+
+test "a pinch on two cards plays neither" {
+  set_time_limit(120s)
+  tab = open_phone_at_36()
+  tab.finger_down(card_at(3), 30.0, 40.0, finger: 1)
+  tab.finger_down(card_at(4), 30.0, 40.0, finger: 2)
+  tab.finger_move(card_at(3), -40.0, 40.0, finger: 1)
+  tab.finger_move(card_at(4), 100.0, 40.0, finger: 2)
+  for finger in [1, 2] { tab.finger_up(finger: finger) }
+  expect_nothing_played(tab)
+  expect_one_finger_plays(tab)
+}
+
+test "nor does a pinch with one finger above the hand, whichever lands or lifts first" {
+  set_time_limit(120s)
+  tab = open_phone_at_36()
+  targets = [card_at(3), css(".advice")]
+  for finger in each([1, 2], [2, 1]) {
+    tab.finger_down(targets[finger - 1], 30.0, 20.0, finger: finger)
+  }
+
+  tab.finger_move(targets[0], -40.0, 20.0, finger: 1)
+  tab.finger_move(targets[1], 100.0, 20.0, finger: 2)
+  for finger in each([1, 2], [2, 1]) { tab.finger_up(finger: finger) }
+  expect_nothing_played(tab)
+  expect_one_finger_plays(tab)
 }
