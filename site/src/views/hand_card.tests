@@ -1,3 +1,4 @@
+import random
 import test_tabs { BrowserTab, css, open_blank_tab, open_tab }
 import ../helpers { first_line, hand, play_cards, second_line, text_of }
 
@@ -92,4 +93,61 @@ test "nor does a pinch with one finger above the hand, whichever lands or lifts 
   for finger in each([1, 2], [2, 1]) { tab.finger_up(finger: finger) }
   expect_nothing_played(tab)
   expect_one_finger_plays(tab)
+}
+
+// Fingers land, slide and lift in any order, but none lifts until a second has landed. Some of the
+// slides scroll or zoom, after which the page hears no more from those pointers.
+test "once two fingers are down, nothing that fingers do plays or picks up a card until all lift" {
+  set_time_limit(120s)
+  tab = open_phone_at_36()
+  var rng = random.new(each(1, 2, 3))
+  for round in 0..8 {
+    // With a card picked up, a tap on "Give to Dot" would play it.
+    is_holding = round % 2 == 1
+    if is_holding { tab.press("3") }
+    control = css(if is_holding { ".give.left" } else { ".advice" })
+    places = [card_at(3), card_at(4), card_at(5), control, css(".page")]
+    var down = Map<Int, Text>(), were_two = false, moves = 0
+    while not (were_two and down.is_empty()) {
+      finger = 1 + rng.below(3)
+      moves += 1
+      if down.get(finger) is some(place) {
+        if were_two and (moves > 10 or rng.chance(0.5)) {
+          tab.finger_up(finger: finger)
+          _ = down.swap_remove(finger)
+        } else {
+          (x, y) = [(-45.0, 20.0), (100.0, 20.0), (25.0, 50.0)][rng.below(3)]
+          tab.finger_move(place, x, y, finger: finger)
+        }
+      } else if moves <= 10 or not were_two {
+        place = places[rng.below(places.size)]
+        tab.finger_down(place, if place == css(".page") { 2.0 } else { 25.0 }, 20.0, finger: finger)
+        down[finger] = place
+        if down.size > 1 { were_two = true }
+      }
+
+      if were_two { expect tab.count(css(".dragged")) == 0 }
+    }
+
+    expect tab.count(css(".hand [aria-pressed=true]")) == if is_holding { 1 } else { 0 }
+    if is_holding { tab.press("3") }
+    expect_nothing_played(tab)
+  }
+
+  expect_one_finger_plays(tab)
+}
+
+test "the mouse, the keys and a tap work after a pinch" {
+  set_time_limit(120s)
+  tab = open_phone_at_36()
+  for finger in [1, 2] { tab.finger_down(card_at(finger), 30.0, 40.0, finger: finger) }
+  for finger in [1, 2] { tab.finger_up(finger: finger) }
+  match each("swipe", "click", "keys", "tap") {
+    "swipe" => drag_sideways(tab, card_at(3), -70.0)
+    "click" => play_cards(tab, "<14")
+    "keys" => for target in [card_at(3), css(".give.left")] { tab.press_in(target, "enter") }
+    else => for target in [card_at(3), css(".give.left")] { tab.tap(target) }
+  }
+
+  expect text_of(tab, ".pot") == "45"
 }
