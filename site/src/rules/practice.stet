@@ -1,5 +1,4 @@
 // A finished turn, put back on the table. It has no part in any game, so it can't change one.
-import ./board { Move }
 import ./game { Step }
 import ./hint { Hint }
 import ./look_back { LookBack }

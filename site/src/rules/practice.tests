@@ -1,5 +1,5 @@
 import random
-import ./board { Side }
+import ./board { Move, Side }
 import ./game { Game }
 import ./lookahead { longest_safe_run }
 
