@@ -41,6 +41,9 @@ The brief in SPEC.md is loose, and these rules fill it in.
   step out and the run is shorter than four beats, the hint says so, and what going on would risk.
 - A run that goes past the line's end, but doesn't finish the following line, is shown only as far
   as the line's end. Its last card then has a side too, and the hint adds "That finishes the line."
+- Once two fingers are down together, anywhere on the screen, no finger plays or picks up a card
+  until all have lifted. A card that was being dragged goes back, and one that was already picked up
+  stays so. A pinch zooms, on the hand as elsewhere.
 - The daily game follows your own calendar, and can be played once. A tab that's left open overnight
   lets you finish the old day's game, even if it's reloaded, but a new tab has the new day's. A
   game that's finished or untouched gives way when you come back to the tab or press "Today's game".
@@ -199,6 +202,9 @@ things that all the rules rely on are only tested:
   the rhyme and the scores, and compare five whole games with the rules after each step. They play
   by mouse, keyboard, touch and a screen reader's bare clicks, click about at random, and check that
   the page and its dialogs fit a phone, down to 320 pixels wide.
+- That two or three fingers play and pick up nothing, in drawn orders of landing, sliding and
+  lifting, and that a pinch on the hand zooms (test/pinch.mjs). The page stops their swipes, and
+  counts on the browser to send no click for their taps. The touches are emulated.
 - That a phone held sideways shows the picture, the queues, the counter, the advice, the hand and
   the buttons, or a turn's result, with no scroll and no overlap. That's tried at sizes from 568 by
   320 to 956 by 440, for the hint's warning or for each step of a game.
@@ -227,6 +233,7 @@ the shuffle is.
 | play.stet | The state. A game is saved as a seed and a list of steps, and the rest is worked out |
 | views/ | The drawing and the controls, each with its styles |
 | words.stet, keys.stet, sound.stet, share.stet | The advice, the keyboard, the chant and the copied result |
+| fingers.stet | Whether a touch has had more than one finger |
 | fast_par.stet | The search for the par, built as Wasm and run in a worker. If that has no answer within a second, the page does the search itself |
 | speaker.stet | The browser's audio, behind a port that tests replace |
 

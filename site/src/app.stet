@@ -2,6 +2,7 @@ import site
 import widgets/dialog
 import widgets/tabs
 import widgets/toasts
+import ./fingers
 import ./keys
 import ./play
 import ./speaker { BrowserSpeaker, Speaker }
@@ -20,7 +21,7 @@ const config = site.Config { wasm: ["site/src/fast_par"] }
 with Speaker = BrowserSpeaker {}
 
 view Page() {
-  <div class="page light" on.keydown={keys.press(event)}>
+  <div class="page light" on.keydown={keys.press(event)} on.mount={fingers.watch()}>
     <TopBar/>
     if play.practice is not none { <PracticeBar/> }
     <tabs.Panel id="mode">

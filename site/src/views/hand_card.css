@@ -15,7 +15,7 @@
   scale: 0.9;
   transform: translateX(var(--drag));
   cursor: pointer;
-  touch-action: pan-y;
+  touch-action: pan-y pinch-zoom;
   user-select: none;
   animation: draw 0.4s ease-out;
   transition: translate 0.15s, transform 0.2s, scale 0.3s, background 0.3s;

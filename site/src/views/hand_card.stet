@@ -1,11 +1,12 @@
 // A card in the hand. A click picks it up, and a swipe gives it straight to a turner.
+import ../fingers
 import ../play
 import ../rules/board { Side, Slot }
 
 // How many pixels sideways a card has to go to count as swiped.
 const swipe_distance = 48.0
 
-data Drag { pointer: Int, start_x: F64, offset: F64 = 0.0 }
+data Drag { pointer: Int, is_finger: Bool, start_x: F64, offset: F64 = 0.0 }
 
 fn Drag.side(self) -> Side? {
   if @offset.abs() < swipe_distance { return none }
@@ -13,7 +14,14 @@ fn Drag.side(self) -> Side? {
 }
 
 pub view HandCard(slot: Slot) {
-  var drag: Drag? = none
+  var grip: Drag? = none
+
+  // A finger's grip counts for nothing once there are two.
+  live drag = if @grip is some(grip) and grip.is_finger and fingers.are_several {
+    none
+  } else {
+    @grip
+  }
 
   // A mouse sends a click at the end of a swipe, which mustn't pick the card up as well.
   var was_swiped = false
@@ -25,20 +33,20 @@ pub view HandCard(slot: Slot) {
   fn grab(event: PointerEvent) {
     @was_swiped = false
     if event.button == 0 and play.turn.can_jump() {
-      @drag = Drag { pointer: event.id, start_x: event.client_x }
+      @grip = Drag { pointer: event.id, is_finger: event.touch, start_x: event.client_x }
     }
   }
 
   fn follow(event: PointerEvent) {
     if @drag is some(drag) and drag.pointer == event.id {
-      @drag = Drag { ..drag, offset: event.client_x - drag.start_x }
+      @grip = Drag { ..drag, offset: event.client_x - drag.start_x }
     }
   }
 
   fn let_go() {
-    released = @drag else return
-    @drag = none
-    side = released.side() else return
+    released = @drag?.side()
+    @grip = none
+    side = released else return
     @was_swiped = true
     play.swipe(slot, side)
   }
@@ -57,7 +65,7 @@ pub view HandCard(slot: Slot) {
     on.pointerdown={grab(event)}
     on.pointermove={follow(event)}
     on.pointerup={let_go()}
-    on.pointercancel={@drag = none}
+    on.pointercancel={@grip = none}
     on.click={if event.click_count == 0 or not @was_swiped { play.choose(slot) }}
   >
     <b>"{@card}"</b>

@@ -100,29 +100,32 @@ test "nor does a pinch with one finger above the hand, whichever lands or lifts 
 test "once two fingers are down, nothing that fingers do plays or picks up a card until all lift" {
   set_time_limit(120s)
   tab = open_phone_at_36()
+
+  // A dragged card may cover any of these, so they're aimed at as points of the whole page.
+  page = css(".page")
+  places = tab.bounding_boxes(css(".hand button, .give.left, .advice"))
+    .map(box => (box.x + box.width / 2.0, box.y + box.height / 2.0))
   var rng = random.new(each(1, 2, 3))
   for round in 0..8 {
     // With a card picked up, a tap on "Give to Dot" would play it.
     is_holding = round % 2 == 1
     if is_holding { tab.press("3") }
-    control = css(if is_holding { ".give.left" } else { ".advice" })
-    places = [card_at(3), card_at(4), card_at(5), control, css(".page")]
-    var down = Map<Int, Text>(), were_two = false, moves = 0
+    var down = Map<Int, (F64, F64)>(), were_two = false, moves = 0
     while not (were_two and down.is_empty()) {
       finger = 1 + rng.below(3)
       moves += 1
-      if down.get(finger) is some(place) {
+      if down.get(finger) is some((x, y)) {
         if were_two and (moves > 10 or rng.chance(0.5)) {
           tab.finger_up(finger: finger)
           _ = down.swap_remove(finger)
         } else {
-          (x, y) = [(-45.0, 20.0), (100.0, 20.0), (25.0, 50.0)][rng.below(3)]
-          tab.finger_move(place, x, y, finger: finger)
+          (across, up) = [(-70.0, 0.0), (70.0, 0.0), (0.0, 30.0)][rng.below(3)]
+          tab.finger_move(page, (x + across).clamp(1.0, 389.0), y - up, finger: finger)
         }
       } else if moves <= 10 or not were_two {
-        place = places[rng.below(places.size)]
-        tab.finger_down(place, if place == css(".page") { 2.0 } else { 25.0 }, 20.0, finger: finger)
-        down[finger] = place
+        (x, y) = places[rng.below(places.size)]
+        tab.finger_down(page, x, y, finger: finger)
+        down[finger] = (x, y)
         if down.size > 1 { were_two = true }
       }
 
