@@ -1,13 +1,16 @@
 // What a screen reader is told when a turn ends.
+import random { Rng }
 import test_tabs { BrowserTab, css }
-import ../helpers { first_line, open_saved, play_cards, text_of, trip_three_times, try_from }
+import ../helpers {
+  deal_number, first_line, hand, open_saved, play_cards, text_of, trip_three_times, try_from,
+}
 
 with test_tabs
 
 fn open_quietly() -> BrowserTab { open_saved(`{"free": {"seed": 1}}`) }
 
-// The advice is a live region too, but it goes when the turn ends.
-const live_regions = ":is([role=status], [role=alert], [aria-live]):not(.advice)"
+// The advice and a look back's par are live regions too, with tests of their own.
+const live_regions = ":is([role=status], [role=alert], [aria-live]):not(.advice, .par)"
 
 fn announced(tab: BrowserTab) -> List<Text> {
   tab.texts(css(live_regions)).filter(text => not text.is_empty())
@@ -40,4 +43,61 @@ test "the game's last screen adds the final score, but a practice after it doesn
   try_from(tab, 1)
   play_cards(tab, "<17")
   expect announced(tab) == ["Tripped! 17 isn't between 2 and 9."]
+}
+
+// Plays a card or steps out, and so may end the turn.
+fn play_on(tab: BrowserTab, edit rng: Rng) {
+  if tab.is_visible(css(".exit.gold")) { return tab.click(css(".exit")) }
+  fitting = tab.texts(css(".hand .fits b"))
+  card = if fitting.is_empty() or rng.chance(0.2) { hand(tab)[0] } else { fitting[0] }
+  play_cards(tab, "{card}>")
+}
+
+// Does something that ends no turn, though it may bring an old result back into view.
+fn wander(tab: BrowserTab, edit rng: Rng) {
+  ways = [
+    "Next turn", "Try again", "Back to the game", "Play again", "Look back at turn 1",
+    "Today's game", "Free play",
+  ].filter(button => tab.is_visible(button))
+  way = ways.get(rng.below(ways.size + 1)) else return tab.reload()
+  tab.click(way)
+  if tab.is_visible(css("dialog")) {
+    if rng.chance(0.7) { try_from(tab, 1) } else { tab.click("Close") }
+  }
+}
+
+// A screen reader speaks when the text changes in a live region that was already on the page.
+test "each turn's result is announced as it ends, and never again" {
+  set_time_limit(120s)
+  tab = open_quietly()
+  var rng = random.new(each(1, 2, 3)), endings = 0
+  while endings < 8 {
+    (regions, before) = (tab.count(css(live_regions)), announced(tab))
+    if tab.is_visible(css(".result")) or rng.chance(0.1) {
+      wander(tab, edit rng)
+      expect announced(tab) == [] or announced(tab) == before
+      continue
+    }
+
+    play_on(tab, edit rng)
+    expect before == [] and tab.count(css(live_regions)) == regions
+    if tab.is_visible(css(".result")) {
+      endings += 1
+      shown = tab.texts(css(".result > :is(h2, .detail)"))[..2].join(" ")
+      expect announced(tab) == [shown]
+    }
+  }
+}
+
+test "a game that's started again is announced again, though it ends in the same words" {
+  tab = open_quietly()
+  tab.click("Free play")
+  deal_number(tab, "482913")
+  play_cards(tab, "16>")
+  if each(false, true) { tab.reload() }
+  deal_number(tab, "482913")
+  tab.click("Deal again")
+  expect announced(tab) == []
+  play_cards(tab, "16>")
+  expect announced(tab) == ["Tripped! 16 isn't between 2 and 16."]
 }
