@@ -44,6 +44,9 @@ The brief in SPEC.md is loose, and these rules fill it in.
 - Once two fingers are down together, anywhere on the screen, no finger plays or picks up a card
   until all have lifted. A card that was being dragged goes back, and one that was already picked up
   stays so. A pinch zooms, on the hand as elsewhere.
+- When a turn ends, in a game or a practice, a screen reader is told its headline and explanation,
+  and the final score if that ends the game. A result that only comes back into view, after a reload,
+  a practice or a change of game, isn't announced again.
 - The daily game follows your own calendar, and can be played once. A tab that's left open overnight
   lets you finish the old day's game, even if it's reloaded, but a new tab has the new day's. A
   game that's finished or untouched gives way when you come back to the tab or press "Today's game".
@@ -205,6 +208,8 @@ things that all the rules rely on are only tested:
 - That two or three fingers play and pick up nothing, in drawn orders of landing, sliding and
   lifting, and that a pinch on the hand zooms (test/pinch.mjs). The page stops their swipes, and
   counts on the browser to send no click for their taps. The touches are emulated.
+- That each turn's result goes once into a live region, along drawn walks through games, look backs
+  and practices. No real screen reader has been tried.
 - That a phone held sideways shows the picture, the queues, the counter, the advice, the hand and
   the buttons, or a turn's result, with no scroll and no overlap. That's tried at sizes from 568 by
   320 to 956 by 440, for the hint's warning or for each step of a game.

@@ -10,7 +10,7 @@ import ./views/controls { Controls }
 import ./views/look_back { LookBackDialog }
 import ./views/practice_bar { PracticeBar }
 import ./views/queues { Queues }
-import ./views/result { TurnResult }
+import ./views/result { Announcement, TurnResult }
 import ./views/rhyme_sheet { RhymeSheet }
 import ./views/scene { Scene }
 import ./views/scorecard { Scorecard }
@@ -47,6 +47,7 @@ view Yard() {
     <div class="ground">
       <Queues/>
       if play.turn.is_over() { <TurnResult/> } else { <Controls/> }
+      <Announcement/>
     </div>
   </section>
 }

@@ -151,6 +151,8 @@ pub fn verdict(verdict: Verdict) -> Text {
   }
 }
 
+pub fn final_score(total: Int) -> Text { "Final score: {total}" }
+
 pub table rank(total: Int) -> Str {
   0         => "Scraped knees all round."
   1..=59    => "You're finding your feet."

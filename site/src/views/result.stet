@@ -20,6 +20,30 @@ pub view TurnResult() {
   </div>
 }
 
+// Tells a screen reader how the turn ended. It's drawn all through the turn, since a live region
+// that appears with its words already in it isn't read out.
+pub view Announcement() {
+  // A result that only comes back into view, as it does after a practice, is old news.
+  var saw_it_played = false
+
+  task watch_the_turn {
+    run while not play.turn.is_over()
+
+    @saw_it_played = true
+  }
+
+  <p class="sr-only" role="status">
+    if @saw_it_played and play.turn.is_over() { {ending()} }
+  </p>
+}
+
+fn ending() -> Text {
+  detail = words.turn_detail(play.turn)
+  if play.practice is not none { return "{words.practice_headline(play.turn)} {detail}" }
+  said = "{words.turn_headline(play.turn)} {detail}"
+  if play.game.is_over() { "{said} {words.final_score(play.game.total())}" } else { said }
+}
+
 view PracticeResult() {
   <h2 class.tripped={play.turn.stage is :tripped(_)}>{words.practice_headline(play.turn)}</h2>
   <p class="detail">{words.turn_detail(play.turn)}</p>
@@ -35,7 +59,7 @@ view GameResult() {
   }
 
   <p class="detail">"{words.turn_headline(play.turn)} {words.turn_detail(play.turn)}"</p>
-  <h2>"Final score: {@total}"</h2>
+  <h2>{words.final_score(@total)}</h2>
   <p class="rank">"{words.rank(@total)} {@about_best}"</p>
   <div class="buttons">
     if play.mode == :daily {
