@@ -242,3 +242,29 @@ test "How to play mentions game numbers" {
   tab.click("How to play")
   expect ["type a friend's number", not_counted].all(words => tab.has_text(css(".help"), words))
 }
+
+test "a new browser's first number stays after a reload and in another tab, and counts" {
+  tab = open_new()
+  (number, dealt) = (shown_number(tab), hand(tab))
+  tab.reload()
+  expect shown_number(tab) == number and hand(tab) == dealt
+
+  other = open_tab("/")
+  other.click("Free play")
+  expect shown_number(other) == number and hand(other) == dealt
+  for button in ["Today's game", "Hint (3)"] { other.click(button) }
+  wait(100ms)
+  expect shown_number(tab) == number and hand(tab) == dealt
+  play_safe(tab)
+  expect text_of(tab, ".total dd") == "30 best 30"
+}
+
+test "opening free play in a second tab undoes nothing that the first has done" {
+  (first, second) = (open_tab("/"), open_tab("/"))
+  for button in ["Sound", "Hint (3)", "Free play"] { first.click(button) }
+  play_cards(first, "{first.texts(css(".hand .fits b"))[0]}>")
+  second.click("Free play")
+  expect shown_number(second) == shown_number(first) and text_of(second, ".pot") == "1"
+  second.click("Today's game")
+  expect second.is_visible("Hint (2)")
+}
