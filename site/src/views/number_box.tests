@@ -1,4 +1,5 @@
 // Game numbers, from the button to the final screen.
+import random
 import test_tabs { BrowserTab, css, open_blank_tab, open_tab, wait }
 import ../helpers {
   deal_number, follow_hint, hand, open_free_game, open_saved, play_cards, play_safe, play_safe_turn,
@@ -267,4 +268,60 @@ test "opening free play in a second tab undoes nothing that the first has done" 
   expect shown_number(second) == shown_number(first) and text_of(second, ".pot") == "1"
   second.click("Today's game")
   expect second.is_visible("Hint (2)")
+}
+
+// None of these steps deals a game. The numbers are read only in free play, where they show.
+test "every tab shows the first number that any has shown, whatever was saved before" {
+  set_time_limit(120s)
+  first = open_blank_tab()
+  first.store(:local, "progress", each(none, some("nonsense")))
+  first.store(:tab, "mode", each(none, some(`"free"`)))
+  first.visit("/")
+  var tabs: List<BrowserTab> = [first, open_tab("/")], numbers = Set<Int>()
+  var rng = random.new(each(1, 2))
+  for _ in 0..16 {
+    tab = tabs[rng.below(tabs.size)]
+    match rng.below(5) {
+      0 => tab.reload()
+      1 => tab.click("Today's game")
+      2 => tab.press("h")
+      3 if tabs.size < 3 => tabs.push(open_tab("/"))
+      else => tab.click("Free play")
+    }
+
+    wait(100ms)
+    for open in tabs {
+      if open.is_visible(css(".pick")) { numbers.add(shown_number(open)) }
+    }
+  }
+
+  expect numbers.size == 1
+}
+
+test "a tab that's behind opens the free game that another has saved, and leaves it as it is" {
+  tab = open_tab("/")
+  elsewhere =
+    `{"free": {"seed": 2000482913, "steps": ["hint"]}, "best": 50, "learned": [["goat", 2]]}`
+  tab.store(:local, "progress", elsewhere, is_heard: false)
+  tab.click("Free play")
+  expect shown_number(tab) == 482_913 and tab.stored(:local, "progress") == elsewhere
+}
+
+// It may come from a later version of the page.
+test "a tab that's left on free play doesn't save over what it can't read" {
+  tab = open_new()
+  tab.store(:local, "progress", "unknown")
+  wait(100ms)
+  expect open_tab("/").stored(:local, "progress") == "unknown"
+}
+
+test "a browser that can't save keeps both games for as long as the page is open" {
+  tab = open_tab("/")
+  tab.set_storage_full(true)
+  tab.click("Free play")
+  number = shown_number(tab)
+  for button in ["Today's game", "Hint (3)", "Free play"] { tab.click(button) }
+  expect shown_number(tab) == number
+  tab.click("Today's game")
+  expect tab.is_visible("Hint (2)")
 }
