@@ -66,8 +66,8 @@ number is on a button and in its copied result. The button opens a box in which 
   your best score.
 - A free game that was saved before there were numbers has none, and still counts. Its button reads
   "Pick a game".
-- A new browser's first free game isn't saved until you play or deal something, so until then a
-  reload draws another number.
+- A new browser's first free game is saved as soon as free play shows it, so its number stays in
+  every tab until you deal or pick another. A browser that can't save says so then.
 - The box takes the digits 0 to 9, with any leading zeros and any kind of space around them. A sign
   or a comma is refused. A good number closes the box, even if you then choose "Keep playing".
 
@@ -197,7 +197,8 @@ things that all the rules rely on are only tested:
   card of games 1, 482913 and 999999 is written out in a test, which a change to the shuffle fails.
 - The number's button and box: what may be typed, the question before a game is given up, that the
   game's keys do nothing there, and that they fit from 320 pixels up. That a free game from before
-  there were numbers comes back and counts.
+  there were numbers comes back and counts. That the first number stays, along drawn visits in up to
+  three tabs.
 - That the daily game follows your own midnight, east or west of Greenwich, and can be played once.
 - Saving, which covers a reload, two tabs, a tab that's behind, damaged data and storage that's
   full, and that the page keeps your best score and your book when it deals a free game.

@@ -44,6 +44,7 @@ live kept_mode = storage.slot("mode", Mode.daily, area: :tab)
 live kept_day = storage.slot("day", @opened_on, area: :tab, shows_notice: false)
 
 pub live progress = @kept.value
+live is_nothing_saved = @kept.found is none and not @kept.is_unreadable
 pub live mode = @kept_mode.value
 pub live day = @kept_day.value
 live choice = if @mode == :daily { Choice.daily(@day.day_number()) } else { Choice.free }
@@ -64,6 +65,18 @@ pub fn allows(step: Step) -> Bool {
 
 fn today() -> time.Date { locale.local_date(Clock.now()) else time.date(Clock.now()) }
 fn random_number() -> GameNumber { 1 + Random.below(highest_number) }
+
+// Until something is saved, each tab has a free game of its own, which a reload would lose. So one is
+// dealt and saved as free play opens. As with any deal, a game that another tab has saved stays.
+task deal_the_first_free_game {
+  run while @mode == :free
+  // The storage may be cleared meanwhile. Text that a later version saves is no reason to deal.
+  restart on @is_nothing_saved
+
+  if @kept.found is not none { return }
+  (seen, number) = (@saved, random_number())
+  @kept.change(it => it.deal_free_game(seen, number, :dealt))
+}
 
 // A tab that's left open gets the new day's game when the player comes back to it, unless they're
 // in the middle of the old one.

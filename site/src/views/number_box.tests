@@ -325,3 +325,12 @@ test "a browser that can't save keeps both games for as long as the page is open
   tab.click("Today's game")
   expect tab.is_visible("Hint (2)")
 }
+
+test "the number that's shown after the browser's storage is cleared stays too" {
+  tab = open_free_game(seed_of(7))
+  tab.store(:local, "progress", none)
+  wait(100ms)
+  number = shown_number(tab)
+  tab.reload()
+  expect shown_number(tab) == number
+}
