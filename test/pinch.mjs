@@ -10,9 +10,7 @@ const phone = {
 
 // Spreads two fingers sideways from the middle of an element, and returns the zoom.
 async function pinch(tab, selector) {
-  const box = JSON.parse(
-    await tab.run(`JSON.stringify(document.querySelector('${selector}').getBoundingClientRect())`),
-  );
+  const box = await tab.run(`document.querySelector('${selector}').getBoundingClientRect().toJSON()`);
   const [x, y] = [box.x + box.width / 2, box.y + box.height / 2];
   const touch = (type, reach) => {
     const touchPoints = reach.map((offset, id) => ({ id, x: x + offset, y }));

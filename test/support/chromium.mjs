@@ -60,7 +60,11 @@ export async function openFreePlay(progress, settings = {}) {
   const { sessionId } = await send("Target.attachToTarget", { targetId, flatten: true });
   const tab = {
     send: (method, params) => send(method, params, sessionId),
-    run: async (expression) => (await tab.send("Runtime.evaluate", { expression }))?.result.value,
+    async run(expression) {
+      const reply = await tab.send("Runtime.evaluate", { expression, returnByValue: true });
+      if (reply?.exceptionDetails) throw new Error(`${expression}: ${reply.result.description}`);
+      return reply?.result.value;
+    },
     async waitFor(selector) {
       while (!(await tab.run(`document.querySelector('${selector}') !== null`))) await sleep(10);
     },
