@@ -16,6 +16,7 @@ async function play(tab, moves) {
 // Calls `look(tab, name)` at each one.
 export async function visitScreens(look) {
   const settings = {
+    "Emulation.setTouchEmulationEnabled": { enabled: true },
     "Emulation.setEmulatedMedia": { features: [{ name: "prefers-reduced-motion", value: "reduce" }] },
   };
 
