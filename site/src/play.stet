@@ -66,10 +66,11 @@ pub fn allows(step: Step) -> Bool {
 fn today() -> time.Date { locale.local_date(Clock.now()) else time.date(Clock.now()) }
 fn random_number() -> GameNumber { 1 + Random.below(highest_number) }
 
-// Until something is saved, each tab has a free game of its own, which a reload would lose. So one is
-// dealt and saved as free play opens. As with any deal, a game that another tab has saved stays.
+// Until something is saved, each tab has a free game of its own, which a reload would lose. So one
+// is dealt and saved as free play opens. As with any deal, a game that another tab has saved stays.
 task deal_the_first_free_game {
   run while @mode == :free
+
   // The storage may be cleared meanwhile. Text that a later version saves is no reason to deal.
   restart on @is_nothing_saved
 
