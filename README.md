@@ -47,6 +47,9 @@ The brief in SPEC.md is loose, and these rules fill it in.
 - When a turn ends, in a game or a practice, a screen reader is told its headline and explanation,
   and the final score if that ends the game. A result that only comes back into view, after a reload,
   a practice or a change of game, isn't announced again.
+- An upright phone from 320 pixels wide takes a browser's text size of up to 24. Words grow, and the
+  cards and the picture needn't. Once the screen is under 20 times as wide as that size, rows of
+  buttons wrap, the counter goes under the queues, and a look back's rows take four lines each.
 - The daily game follows your own calendar, and can be played once. A tab that's left open overnight
   lets you finish the old day's game, even if it's reloaded, but a new tab has the new day's. A
   game that's finished or untouched gives way when you come back to the tab or press "Today's game".
@@ -211,6 +214,9 @@ things that all the rules rely on are only tested:
   counts on the browser to send no click for their taps. The touches are emulated.
 - That each turn's result goes once into a live region, along drawn walks through games, look backs
   and practices. No real screen reader has been tried.
+- That on 17 screens, at widths from 320 to 480 and text sizes from 16 to 24, nothing is cut off,
+  overlaps or scrolls sideways, and that words grow (test/large_text.mjs). It uses the fonts of the
+  machine that runs it.
 - That a phone held sideways shows the picture, the queues, the counter, the advice, the hand and
   the buttons, or a turn's result, with no scroll and no overlap. That's tried at sizes from 568 by
   320 to 956 by 440, for the hint's warning or for each step of a game.

@@ -7,6 +7,8 @@
   --font-heading: var(--font-sans);
   --font-rhyme: Georgia, "Liberation Serif", serif;
   --radius: 12px;
+  /* How much larger the browser's text is than usual. Words that are sized by the screen add it. */
+  --larger: max(0px, 1rem - 16px);
   --lift: 0 4px 16px #5b401c26;
 
   /* Each of the three children has a color, which their cards and their rope share. */
@@ -84,6 +86,13 @@ dialog h2 { color: var(--ink); font-size: 1.4rem; outline: none; }
 
 @media (width < 40rem) {
   .page { padding-inline: 0.5rem; }
+}
+
+/* Larger text leaves a phone under 20rem wide. The views have their own rules for that too. */
+@media (width < 20rem) {
+  dialog { max-width: none; padding: 0.6rem; }
+  .chunky { max-width: 100%; white-space: normal; }
+  #notices > p { flex-wrap: wrap; row-gap: 0; }
 }
 
 /* A phone held sideways has the cards on the right, and the rest beside them. */

@@ -50,28 +50,30 @@ function inspect() {
         // A line's box has room above and below its letters, which lines may share.
         const { x, y, width, height } = range.getBoundingClientRect();
         const box = new DOMRect(x, y + height / 2 - size * 0.4, width, size * 0.8);
-        things.push({ name: `"${word}"`, element, box, holders: around(element) });
+        things.push({ name: `"${word}"`, element, box, holders: around(element), isWord: true });
       }
     }
   }
 
-  for (const [index, { name, element, box, holders }] of things.entries()) {
+  for (const [index, { name, element, box, holders, isWord }] of things.entries()) {
     if (box.left < 0 || box.right > document.documentElement.clientWidth) {
       faults.add(`${name} is off the screen`);
     }
 
     // A hint's badge hangs over its card's edge, and a dialog scrolls down.
-    const holder = !element.matches(".order") || name.startsWith('"') ? holders.find(isBox) : null;
+    const holder = isWord || !element.matches(".order") ? holders.find(isBox) : null;
     const room = holder?.getBoundingClientRect() ?? box;
-    const spillsDown = !holder?.matches("dialog") && (box.top < room.top - 1 || box.bottom > room.bottom + 1);
-    if (box.left < room.left - 1 || box.right > room.right + 1 || spillsDown) {
+    const spillsAcross = box.left < room.left - 1 || box.right > room.right + 1;
+    const spillsDown = box.top < room.top - 1 || box.bottom > room.bottom + 1;
+    if (spillsAcross || (spillsDown && !holder.matches("dialog"))) {
       faults.add(`${name} spills out of its box`);
     }
 
     for (const other of things.slice(0, index)) {
+      if (holders.includes(other.element) && !other.isWord) continue;
+
       // A queue's cards are fanned out, each partly behind the one before.
       const queue = element.closest(".queue");
-      if (holders.includes(other.element) && !other.name.startsWith('"')) continue;
       if (queue && queue === other.element.closest(".queue")) continue;
       const across = Math.min(box.right, other.box.right) - Math.max(box.left, other.box.left);
       const down = Math.min(box.bottom, other.box.bottom) - Math.max(box.top, other.box.top);

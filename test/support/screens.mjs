@@ -51,6 +51,7 @@ export async function visitScreens(look) {
   await play(tab, "10> 2> 4>");
   await look(tab, "no card that fits");
   await button(tab, "Take the tumble");
+  await look(tab, "a trip");
   await button(tab, "Next turn");
   await play(tab, "13>");
   await button(tab, "Take the tumble");

@@ -29,6 +29,13 @@
   .give { padding-block: 0.45rem; font-size: 0.95rem; }
 }
 
+@media (width < 20rem) {
+  .controls { grid-template-columns: repeat(2, minmax(0, 1fr)); }
+  .give { align-self: stretch; line-height: 1.2; }
+  .label { gap: 0.15rem; }
+  .ropes { white-space: nowrap; }
+}
+
 @media (orientation: landscape) and (width < 62rem) and (height < 30rem) {
   .controls { grid-template-rows: 1fr auto auto auto; gap: 0.45rem; }
   .advice { min-height: 0; font-size: clamp(0.78rem, 3.7dvh, 0.95rem); line-height: 1.2; }

@@ -37,7 +37,9 @@ view GiveButton(side: Side) {
       <Icon name={if side == :left { icons.arrow_left } else { icons.arrow_right }}/>
       "Give to {words.turner_name(side)}"
     </span>
-    <small>"next ropes: {words.next_ropes(play.turn.board, side)}"</small>
+    <small>
+      "next ropes: "<span class="ropes">{words.next_ropes(play.turn.board, side)}</span>
+    </small>
   </button>
 }
 

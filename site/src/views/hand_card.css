@@ -50,3 +50,8 @@
 
 .order.left { background: var(--dot); }
 .order.right { background: var(--moe); }
+
+/* A card doesn't grow with the text, so its badge mustn't either. */
+@media (width < 20rem) {
+  .order { top: -1.1em; min-width: 1.9em; padding: 0.2em 0.4em; font-size: calc(var(--unit) * 0.28); }
+}

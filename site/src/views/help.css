@@ -9,3 +9,8 @@ li { margin: 0; }
 .example .fits { background: var(--you); color: var(--ink); }
 
 .chunky { display: flex; margin: 1rem auto 0; }
+
+@media (width < 20rem) {
+  .example { gap: 1vw; }
+  .example b { height: 14vw; font-size: 5.5vw; }
+}

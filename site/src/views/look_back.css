@@ -12,7 +12,7 @@ summary { width: fit-content; gap: 0.5rem; padding-block: 0.4rem; color: var(--m
 
 /* Each line of the rhyme has a row. */
 .how { display: grid; grid-template-columns: repeat(4, minmax(0, 7rem)); gap: 3px; margin: 0 0 0.3rem; padding: 0; list-style: none; }
-.how li { margin: 0; padding-block: 0.25rem; border-radius: 6px; color: white; font-size: min(0.9rem, 3.4vw); font-weight: 700; text-align: center; }
+.how li { margin: 0; padding-block: 0.25rem; border-radius: 6px; color: white; font-size: min(0.9rem, 3.4vw + var(--larger)); font-weight: 700; text-align: center; }
 .how .left { background: var(--dot); }
 .how .right { background: var(--moe); }
 
@@ -48,8 +48,18 @@ summary { width: fit-content; gap: 0.5rem; padding-block: 0.4rem; color: var(--m
   .beats :global(table tr:nth-child(n) > :nth-child(n)) { display: block; height: auto; padding: 0; border: 0; box-shadow: none; }
   .beats :global(table tr > :nth-child(5)) { text-align: center; }
   .beats :global(table tr > :nth-child(6)) { grid-area: 2 / 1 / 3 / -1; }
-  .beats :global(table tr > :nth-child(7)) { grid-area: 2 / 1 / 3 / -1; place-self: start end; width: auto; margin-top: 0.25rem; }
+  .beats :global(table tr > :nth-child(7)) { grid-area: 2 / 1 / 3 / -1; place-self: start end; width: auto; max-width: none; margin-top: 0.25rem; }
   .did { display: flex; align-items: center; min-height: 2.3rem; margin-right: 8rem; line-height: 1.1; }
   .beats :global(th) { font-size: 0.7rem; line-height: 1.1; }
   .beats :global(th:nth-child(n + 6)) { position: absolute; clip-path: inset(50%); }
+}
+
+/* With larger text, the hand and the button each have a line of their own too. */
+@media (width < 20rem) {
+  .beats :global(tr) { grid-template-columns: repeat(3, 1fr) 1.3fr; row-gap: 0.25rem; }
+  .beats :global(table tr > :nth-child(4)) { grid-area: 2 / 1 / 3 / -1; }
+  .beats :global(table tr > :nth-child(6)) { grid-row: 3; }
+  .beats :global(table tr > :nth-child(7)) { grid-row: 4; justify-self: start; margin: 0; }
+  .mini { width: 1.7rem; font-size: 0.85rem; }
+  .did { min-height: 0; margin: 0; }
 }

@@ -15,8 +15,12 @@
   line-height: 1.1;
 }
 
-p { margin: 0; font-size: min(1rem, 4vw); }
+p { margin: 0; font-size: min(1rem, 4vw + var(--larger)); }
 .chunky { --fill: var(--tarmac); flex: none; min-height: 2rem; padding: 0 0.7rem; box-shadow: none; font-size: 0.85rem; }
+
+@media (width < 20rem) {
+  .practice-bar { flex-wrap: wrap; justify-content: center; padding-inline: 0.4rem; text-align: center; }
+}
 
 /* A phone held sideways has no height to spare above the cards, so this goes under the picture. */
 @media (orientation: landscape) and (width < 62rem) and (height < 30rem) {

@@ -100,6 +100,15 @@
   .outlook { min-height: 2.3em; font-size: 0.7rem; line-height: 1.15; }
 }
 
+/* Larger words don't fit between the queues, so the counter goes under them. */
+@media (width < 20rem) {
+  .queues { grid-template-columns: 1fr 21cqw 1fr; }
+  .queue.right { grid-column: 3; }
+  .counter { grid-area: 2 / 1 / 3 / -1; width: auto; margin-top: 0.25rem; }
+  .count b { display: inline; }
+  .outlook { min-height: 0; }
+}
+
 @media (orientation: landscape) and (width < 62rem) and (height < 30rem) {
   .queues { --unit: 10.6cqw; }
   .counter { width: 28cqw; }

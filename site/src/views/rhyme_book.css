@@ -10,3 +10,8 @@ article { padding: 0.7rem 1rem; border-radius: 12px; background: #f7f0df; }
 h3 { margin: 0 0 0.2rem; font: italic 700 1.1rem var(--font-rhyme); }
 .line { margin: 0; font: italic 0.95rem/1.4rem var(--font-rhyme); }
 .missing { height: 1.4rem; width: 80%; border-bottom: 2px dotted #d8ccae; }
+
+@media (width < 20rem) {
+  header { flex-wrap: nowrap; }
+  header button { margin: 0; }
+}

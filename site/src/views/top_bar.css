@@ -28,6 +28,12 @@ h1 img { width: 1.6em; height: 1.6em; }
   .modes .pick { padding-inline: 0.75rem; }
 }
 
+@media (width < 20rem) {
+  .modes :global([role="tablist"]) { flex: 1 1 100%; flex-wrap: wrap; border-radius: 1.1rem; }
+  .modes :global([role="tab"]) { flex: auto; padding-inline: 0.5rem; }
+  .deals { flex: 1 1 100%; flex-wrap: wrap; justify-content: space-around; }
+}
+
 @media (orientation: landscape) and (width < 62rem) and (height < 30rem) {
   .top { flex-wrap: nowrap; gap: 0.5rem; height: 2.6rem; padding: 0; }
   h1 { margin-right: 0; font-size: clamp(0.75rem, 2.2vw, 1.1rem); }
