@@ -45,8 +45,8 @@ The brief in SPEC.md is loose, and these rules fill it in.
   until all have lifted. A card that was being dragged goes back, and one that was already picked up
   stays so. A pinch zooms, on the hand as elsewhere.
 - When a turn ends, in a game or a practice, a screen reader is told its headline and explanation,
-  and the final score if that ends the game. A result that only comes back into view, after a reload,
-  a practice or a change of game, isn't announced again.
+  and the final score if that ends the game. A result that only comes back into view, after a
+  reload, a practice or a change of game, isn't announced again.
 - An upright phone from 320 pixels wide takes a browser's text size of up to 24. Words grow, and the
   cards and the picture needn't. Once the screen is under 20 times as wide as that size, rows of
   buttons wrap, the counter goes under the queues, and a look back's rows take four lines each.
@@ -55,7 +55,8 @@ The brief in SPEC.md is loose, and these rules fill it in.
   game that's finished or untouched gives way when you come back to the tab or press "Today's game".
   The last seven days that you played are remembered, in case your clock goes back.
 - If any part of what's saved can't be read, the page starts afresh without saying so, and that
-  includes your best score and your book.
+  includes your best score and your book. It saves over that at your first step, or when you open
+  free play, and keeps a copy under "progress.unread".
 
 ### Game numbers
 
@@ -248,6 +249,8 @@ the shuffle is.
 | fingers.stet | Whether a touch has had more than one finger |
 | fast_par.stet | The search for the par, built as Wasm and run in a worker. If that has no answer within a second, the page does the search itself |
 | speaker.stet | The browser's audio, behind a port that tests replace |
+
+The scripts in test/ try the built site in Chromium, by way of test/support/.
 
 The page uses Stet's look, icons, dialogs, tabs, toasts and shortcuts, and extra/data_table for a
 look back's rows. It doesn't use that for the scorecard, which is four figures and has no rows, or
