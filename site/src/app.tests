@@ -1,15 +1,18 @@
-import random { Rng }
+import random
 import test_tabs { BoundingBox, BrowserTab, css, open_tab, wait }
 import ./helpers {
   first_line, hand, open_free_game, open_saved, pick, play_cards, second_line, text_of,
   play_whole_game, try_from, deal_number, play_safe_turn,
 }
-import ./rules/board { Move, Side }
+import ./rules/board { Side }
+import ./rules/fixtures { Player, listed }
 import ./rules/game { Game, Step }
 import ./rules/game_number { seed_of }
-import ./rules/lookahead { longest_safe_run, safe_beats }
+import ./rules/lookahead { safe_beats }
 
 with test_tabs
+
+const player = Player { steps_out: 0.4, takes_hint: 0.2, plays_safe: 0.95 }
 
 test "the first screen shows three cards of each queue, and which of the hand's cards fit" {
   tab = open_tab("/")
@@ -221,7 +224,7 @@ test "every screen of a whole game stays in view, on sideways phones of each siz
   tab.resize(width, height)
   var game = Game(width), rng = random.new(width)
   while not game.is_over() {
-    step = likely_step(game, edit rng)
+    step = player.next_step(game, edit rng)
     take_on_page(tab, game, step)
     game.apply(step)
     expect misplaced(tab, width, height) == []
@@ -364,25 +367,13 @@ test "the page keeps in step with the rules through a whole game" {
   var game = Game(seed), rng = random.new(seed)
   expect_shown(tab, game)
   while not game.is_over() {
-    step = likely_step(game, edit rng)
+    step = player.next_step(game, edit rng)
     take_on_page(tab, game, step)
     game.apply(step)
     expect_shown(tab, game)
   }
 
   expect text_of(tab, ".result h2") == "Final score: {game.total()}"
-}
-
-// Mostly follows the safe run, since a player who picked at random would trip at once.
-fn likely_step(game: Game, edit rng: Rng) -> Step {
-  if game.allows(:next_turn) { return :next_turn }
-  if game.allows(:step_out) and (not game.turn().can_jump() or rng.chance(0.4)) { return :step_out }
-  if game.allows(:hint) and rng.chance(0.2) { return :hint }
-  if longest_safe_run(game.turn().board).first() is some(move) and rng.chance(0.95) {
-    return :jump(move)
-  }
-
-  :jump(Move { slot: rng.below(5), side: Side.all[rng.below(2)] })
 }
 
 fn take_on_page(tab: BrowserTab, game: Game, step: Step) {
@@ -397,14 +388,12 @@ fn take_on_page(tab: BrowserTab, game: Game, step: Step) {
   }
 }
 
-fn listed(cards: [Int]) -> Text { cards.map(card => "{card}").join(" | ") }
-
 fn expect_shown(tab: BrowserTab, game: Game) {
   turn = game.turn()
   seen = turn.board.sight()
   (left, right) = (seen.left[0], seen.right[0])
-  expect text_of(tab, ".queue.left b") == listed(seen.left)
-  expect text_of(tab, ".queue.right b") == listed(seen.right)
+  expect text_of(tab, ".queue.left b") == listed(seen.left, " | ")
+  expect text_of(tab, ".queue.right b") == listed(seen.right, " | ")
   expect tab.name_of(css(".scene")) == "Dot's rope is at {left}, and Moe's is at {right}"
   for side in Side.all {
     given = turn.jumps.count(jump => jump.side == side)
@@ -432,9 +421,9 @@ fn expect_shown(tab: BrowserTab, game: Game) {
   )
 
   cards = seen.hand.sorted()
-  expect text_of(tab, ".hand b") == listed(cards)
+  expect text_of(tab, ".hand b") == listed(cards, " | ")
   expect text_of(tab, ".hand .fits b")
-    == listed(cards.filter(card => (card - left) * (card - right) < 0))
+    == listed(cards.filter(card => (card - left) * (card - right) < 0), " | ")
   expect text_of(tab, ".give small")
     == "next ropes: {seen.left[1]} & {right} | next ropes: {left} & {seen.right[1]}"
   expect text_of(tab, ".count b") == "{safe_beats(turn.board)}"

@@ -2,18 +2,9 @@ import test_tabs { open_tab }
 import ./helpers {
   first_line, open_free_game, play_cards, play_whole_game, second_line, trip_three_times,
 }
-import ./rules/board { Board, Move }
+import ./rules/board { Move }
+import ./rules/fixtures { after_jumps }
 import ./rules/game_number { seed_of }
-import ./rules/queue { Queue }
-
-// The first slot's card always fits, and the last slot's never does.
-fn after_jumps(count: Int) -> Turn {
-  var turn = Turn(Board { left: Queue([1; 5]), right: Queue([20; 5]), hand: [19, 2, 2, 2, 20] }, [
-    18, 17, 16, 15, 14, 13, 12, 11, 10, 9, 8, 7, 6, 5, 4, 3,
-  ])
-  for _ in 0..count { turn.jump(Move { slot: 0, side: :right }) }
-  turn
-}
 
 // This test and the next have every way in which a turn can end.
 test "a turn that scored has a green square for each line" {

@@ -1,15 +1,15 @@
+import ./fixtures { first_of_march, listed }
 import ./game { Game }
 import ./lookahead { longest_safe_run }
-
-fn listed(cards: [Int]) -> Text { cards.map(card => "{card}").join(" ") }
 
 // A line for each turn, with its rhyme, Dot's queue, Moe's queue, the hand and the draws.
 fn dealt(number: GameNumber) -> Text {
   var game = Game(seed_of(number)), lines = List<Text>()
   for _ in 0..3 {
     turn = game.turn()
-    queues = "{listed(turn.board.left.turned_up())} / {listed(turn.board.right.turned_up())}"
-    own = "{listed(turn.board.hand)} / {listed(turn.turned_up_stock())}"
+    (left, right) = (turn.board.left.turned_up(), turn.board.right.turned_up())
+    queues = "{listed(left, " ")} / {listed(right, " ")}"
+    own = "{listed(turn.board.hand, " ")} / {listed(turn.turned_up_stock(), " ")}"
     lines.push("{game.rhyme().name}: {queues} / {own}")
     for move in longest_safe_run(turn.board)[..4] { game.apply(:jump(move)) }
     game.apply(:step_out)
@@ -21,7 +21,7 @@ fn dealt(number: GameNumber) -> Text {
 
 test number_of {
   0               => none
-  20878           => none
+  first_of_march  => none
   1_999_999_999   => none
   2_000_000_000   => none
   2_000_000_001   => 1

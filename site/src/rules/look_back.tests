@@ -1,12 +1,10 @@
 import random
 import ./board { Move, Side }
-import ./lookahead { longest_safe_run }
+import ./fixtures { Player, first_of_march, numbers }
 import ./turn { Jump }
 
-const first_of_march = 20878
-
 // "4>" gives a 4 to Moe, and "<13" gives a 13 to Dot.
-pub fn played(seed: Int, moves: Str) -> Game {
+fn played(seed: Int, moves: Str) -> Game {
   var game = Game(seed)
   for word in moves.words() {
     if word == "out" {
@@ -23,7 +21,7 @@ pub fn played(seed: Int, moves: Str) -> Game {
   game
 }
 
-pub fn last_look_back(game: Game) -> LookBack {
+fn last_look_back(game: Game) -> LookBack {
   LookBack.of(game, game.current) else panic("the turn isn't over")
 }
 
@@ -110,8 +108,8 @@ fn lasts_after(card: Int, side: Side, beats: Int, left: [Int], right: [Int], han
 
 fn model_slip(turn: Turn, move: Move) -> Jump? {
   seen = turn.board.sight()
-  (left, right) = (seen.left.map(card => Int(card)), seen.right.map(card => Int(card)))
-  (hand, beats) = (seen.hand.map(card => Int(card)), 4 - turn.streak() % 4)
+  (left, right) = (numbers(seen.left), numbers(seen.right))
+  (hand, beats) = (numbers(seen.hand), 4 - turn.streak() % 4)
   if lasts_after(hand[move.slot], move.side, beats, left, right, hand) { return none }
   for card in hand.sorted() {
     for side in [Side.left, :right] {
@@ -123,21 +121,14 @@ fn model_slip(turn: Turn, move: Move) -> Jump? {
 }
 
 test "the rows are the turn as it was played, and have a model's slips" (seed: u32) {
+  player = Player { steps_out: 0.2, plays_safe: 0.8 }
   var game = Game(seed), rng = random.new(seed)
   var stood = List<Turn>(), slips = List<Jump?>()
   while not game.turn().is_over() {
-    turn = game.turn()
-    stood.push(turn)
-    if turn.can_step_out() and (not turn.can_jump() or rng.chance(0.2)) {
-      slips.push(none)
-      game.apply(:step_out)
-      continue
-    }
-
-    var move = Move { slot: rng.below(5), side: Side.all[rng.below(2)] }
-    if longest_safe_run(turn.board).first() is some(safe) and rng.chance(0.8) { move = safe }
-    slips.push(model_slip(turn, move))
-    game.apply(:jump(move))
+    step = player.next_step(game, edit rng)
+    stood.push(game.turn())
+    slips.push(if step is :jump(move) { model_slip(game.turn(), move) } else { none })
+    game.apply(step)
   }
 
   look_back = last_look_back(game)

@@ -1,3 +1,4 @@
+import ./fixtures { numbers }
 import ./queue { Queue }
 
 fn count(left: [Card; 5], right: [Card; 5], hand: [Card; 5]) -> Int {
@@ -45,8 +46,6 @@ fn model(left: [Int], right: [Int], hand: [Int]) -> Int {
 
   longest
 }
-
-fn numbers(cards: [Card]) -> List<Int> { cards.map(card => Int(card)) }
 
 test "the counter agrees with a model that can't see the hidden cards" (
   left: [Card; 5],

@@ -1,3 +1,5 @@
+import ./fixtures { numbers }
+
 fn jumps_without_a_trip(start: Board, run: [Move], draws: [Card]) -> Bool {
   var board = start
   for beat, move in run {
@@ -45,8 +47,6 @@ fn most_jumps(left: [Int], right: [Int], hand: [Int], draws: [Int], edit budget:
 
   most
 }
-
-fn numbers(cards: [Card]) -> List<Int> { cards.map(card => Int(card)) }
 
 test "the par agrees with a model that tries everything" (
   left: [Card; 5],

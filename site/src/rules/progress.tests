@@ -1,4 +1,5 @@
 import ./board { Move }
+import ./fixtures { first_of_march }
 import ./lookahead { longest_safe_run }
 
 const any_jump = Step.jump(Move { slot: 0, side: :right })
@@ -8,7 +9,7 @@ fn jump_once(edit progress: Progress, choice: Choice) {
 }
 
 test "a step from a tab that's behind is dropped" {
-  var progress = Progress(20878)
+  var progress = Progress(first_of_march)
   seen = progress.saved(:free)
   progress.take_step(:free, seen, any_jump)
   progress.take_step(:free, seen, any_jump)
@@ -64,7 +65,7 @@ test "a picked game fills the book, but only a dealt one sets a best" (number: G
 test "the day's game counts while the free game is a picked one" {
   var progress = Progress(1)
   progress.deal_free_game(progress.saved(:free), 4821, :picked)
-  play_safe(edit progress, :daily(20878))
+  play_safe(edit progress, :daily(first_of_march))
   expect progress.best == 30
 }
 

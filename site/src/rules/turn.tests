@@ -1,22 +1,4 @@
-import ./queue { Queue }
-
-// The left rope stays at 1, and each card is lower than the leftover that it has to pass under.
-fn descending() -> Turn {
-  Turn(
-    Board {
-      left: Queue([1, 1, 1, 1, 1]),
-      right: Queue([20, 20, 20, 20, 20]),
-      hand: [19, 2, 2, 2, 20],
-    },
-    [18, 17, 16, 15, 14, 13, 12, 11, 10, 9, 8, 7, 6, 5, 4, 3],
-  )
-}
-
-fn after_jumps(count: Int) -> Turn {
-  var turn = descending()
-  for _ in 0..count { turn.jump(Move { slot: 0, side: :right }) }
-  turn
-}
+import ./fixtures { after_jumps }
 
 expect [0, 1, 4, 8, 12, 16].map(streak => pot_after(streak)) == [0, 1, 10, 36, 78, 136]
 
