@@ -1,8 +1,8 @@
 import random
 import test_tabs { BoundingBox, BrowserTab, css, open_tab, wait }
 import ./helpers {
-  first_line, hand, open_free_game, open_saved, pick, play_cards, second_line, text_of,
-  play_whole_game, try_from, deal_number, play_safe_turn,
+  deal_number, first_line, hand, hand_after_one_jump, open_free_game, open_quietly, opening_hand,
+  pick, play_cards, play_safe_turn, play_whole_game, second_line, spare_seed, text_of, try_from,
 }
 import ./rules/board { Side }
 import ./rules/fixtures { Player, listed }
@@ -18,7 +18,7 @@ test "the first screen shows three cards of each queue, and which of the hand's 
   tab = open_tab("/")
   expect text_of(tab, ".queue.left li") == "2 | 12 | 6 | Face down | Face down"
   expect text_of(tab, ".queue.right li") == "9 | 20 | 18 | Face down | Face down"
-  expect hand(tab) == ["2", "4", "12", "13", "17"]
+  expect hand(tab) == opening_hand
   expect text_of(tab, ".hand .fits") == "4"
   expect text_of(tab, ".advice") == "Pick a card between 2 and 9."
   expect text_of(tab, ".give small") == "next ropes: 12 & 9 | next ropes: 2 & 20"
@@ -31,7 +31,7 @@ test "a jump moves up the chosen queue alone, and draws a card" {
   expect text_of(tab, ".queue.left b") == "2 | 12 | 6"
   expect text_of(tab, ".queue.right b") == "20 | 18 | 6"
   expect tab.count(css(".leftover")) == 1 and tab.count(css(".right .place-4.leftover")) == 1
-  expect hand(tab) == ["2", "5", "12", "13", "17"]
+  expect hand(tab) == hand_after_one_jump
 }
 
 test "leftovers come round in the order that they were played" {
@@ -196,7 +196,7 @@ fn faults_among(tab: BrowserTab, parts: [Text], width: Int, height: Int) -> List
 test "a phone held sideways shows all that's needed to play, with no scroll" {
   set_time_limit(120s)
   (width, height) = each((844, 390), (667, 375), (667, 331), (568, 320))
-  tab = open_saved(`{"free": {"seed": 1}}`)
+  tab = open_quietly()
   tab.set_reduced_motion(true)
   tab.resize(width, height)
   expect misplaced(tab, width, height) == []
@@ -238,7 +238,7 @@ test "every screen of a whole game stays in view, on sideways phones of each siz
 
 test "a practice and the final screen need no scroll on a phone held sideways" {
   set_time_limit(120s)
-  tab = open_saved(`{"free": {"seed": 1}}`)
+  tab = open_quietly()
   tab.set_reduced_motion(true)
   tab.resize(667, 375)
   play_whole_game(tab)
@@ -262,7 +262,7 @@ test "a practice and the final screen need no scroll on a phone held sideways" {
 
 test "nor does the day's final screen when it has the longest words, after a tumble" {
   set_time_limit(120s)
-  tab = open_saved(`{"free": {"seed": 1}, "best": 136}`)
+  tab = open_quietly(best: 136)
   tab.set_reduced_motion(true)
   for moves in ["<17", "10> 19>"] {
     play_cards(tab, moves)
@@ -276,7 +276,7 @@ test "nor does the day's final screen when it has the longest words, after a tum
 
 test "nor does a picked game, from its first screen to its last, after a tumble" {
   set_time_limit(120s)
-  tab = open_free_game(1)
+  tab = open_free_game(spare_seed)
   tab.set_reduced_motion(true)
   tab.resize(667, 375)
   deal_number(tab, "999999")
@@ -323,7 +323,7 @@ fn misplaced_sideways(tab: BrowserTab) -> List<Text> {
 
 test "a practice's bar stays in view when the page is scrolled" {
   set_time_limit(120s)
-  tab = open_saved(`{"free": {"seed": 1}}`)
+  tab = open_quietly()
   play_cards(tab, "<17")
   tab.click("Look back")
   try_from(tab, 1)
@@ -341,7 +341,7 @@ test "a practice's bar stays in view when the page is scrolled" {
 
 test "all of a hint's warning can be read on the narrowest phone" {
   set_time_limit(120s)
-  tab = open_saved(`{"free": {"seed": 1}}`)
+  tab = open_quietly()
   tab.set_reduced_motion(true)
   tab.resize(320, 800)
   play_cards(tab, "{first_line} {second_line}")

@@ -4,11 +4,17 @@
 //   1      2 12 6 11 11    9 20 18 6 17    2 4 12 13 17    5 2 3 15 19 3 14 14 6 8 19 7
 //   2      1 5 9 16 8      16 18 10 4 9    2 4 5 10 13     19 10 6 16 17 8 17 3
 //   3      15 10 1 4 11    7 9 8 13 12     3 8 9 13 19     18 15 2 4 11 12 4 7
-import test_tabs { BrowserTab, becomes_true, css, open_blank_tab }
+import test_tabs { BrowserTab, becomes_true, css, open_blank_tab, wait }
 
 // "4>" gives a 4 to Moe on the right, and "<13" gives a 13 to Dot on the left.
 pub const first_line = "4> 12> 17> 5>"
 pub const second_line = "15> 3> 3> <13"
+
+pub const opening_hand: List<Text> = ["2", "4", "12", "13", "17"]
+pub const hand_after_one_jump: List<Text> = ["2", "5", "12", "13", "17"]
+
+// Saved progress has to have a free game. This is its seed wherever any cards would do.
+pub const spare_seed = 1
 
 // Opens the page with this JSON as its saved progress. The sound is off, since a test that makes
 // none can stay in the simulated browser, which is much quicker.
@@ -20,10 +26,22 @@ pub fn open_saved(progress: Str, browser: Str = "tab") -> BrowserTab {
   tab
 }
 
+// Opens the day's game with the sound off. `learned` is the rhyme book, as JSON.
+pub fn open_quietly(best: Int = 0, learned: Str = "[]", browser: Str = "tab") -> BrowserTab {
+  progress = "\{\"free\": \{\"seed\": {spare_seed}}, \"best\": {best}, \"learned\": {learned}}"
+  open_saved(progress, browser: browser)
+}
+
 pub fn open_free_game(seed: Int, browser: Str = "tab") -> BrowserTab {
   tab = open_saved("\{\"free\": \{\"seed\": {seed}}}", browser: browser)
   tab.click("Free play")
   tab
+}
+
+// That day's first turn can be played to the end of the rhyme.
+pub fn go_to_second_of_march(tab: BrowserTab) {
+  wait(24h)
+  tab.reload()
 }
 
 // A hand may have two of a number, so this finds the first by its position.

@@ -1,5 +1,5 @@
 import test_tabs { BrowserTab, css, open_tab }
-import ./helpers { hand, open_free_game, text_of }
+import ./helpers { hand, hand_after_one_jump, open_free_game, opening_hand, text_of }
 
 with test_tabs
 
@@ -25,14 +25,14 @@ test "an arrow key plays the card even if a tab was the last thing clicked" {
   tab = open_tab("/")
   tab.click("Today's game")
   press_all(tab, "2 right")
-  expect hand(tab) == ["2", "5", "12", "13", "17"]
+  expect hand(tab) == hand_after_one_jump
 }
 
 test "keys don't play the game while the rules are open" {
   tab = open_tab("/")
   tab.click("How to play")
   press_all(tab, "2 right escape")
-  expect tab.count(css("dialog")) == 0 and hand(tab) == ["2", "4", "12", "13", "17"]
+  expect tab.count(css("dialog")) == 0 and hand(tab) == opening_hand
 }
 
 // This hand is 8, 9, 10, 16 and 17, Dot has 7, 17, 18 and 4, and Moe has 10, 19 and 14.

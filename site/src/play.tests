@@ -1,12 +1,13 @@
 import test_tabs { BrowserTab, css, open_blank_tab, open_tab, wait }
 import ./helpers {
-  first_line, hand, open_free_game, open_saved, par_line, try_from, pick, play_cards,
-  play_whole_game, second_line, text_of, trip_three_times,
+  first_line, hand, hand_after_one_jump, open_free_game, open_quietly, open_saved, opening_hand,
+  par_line, pick, play_cards, play_whole_game, second_line, spare_seed, text_of, trip_three_times,
+  try_from,
 }
+import ./rules/fixtures { first_of_march }
 
 with test_tabs
 
-const opening_hand: List<Text> = ["2", "4", "12", "13", "17"]
 const next_days_hand: List<Text> = ["3", "7", "7", "8", "12"]
 
 fn open_in_zone(zone: Str) -> BrowserTab {
@@ -50,7 +51,7 @@ test "today's game and free play don't disturb each other, and a held card stays
   expect tab.is_visible("Step out in 4 beats") and tab.is_disabled(css(".give.left"))
   tab.click("New game")
   tab.click("Today's game")
-  expect hand(tab) == ["2", "5", "12", "13", "17"]
+  expect hand(tab) == hand_after_one_jump
 }
 
 test "a free game that's under way is only given up after a yes" {
@@ -97,7 +98,7 @@ test "the best score outlasts a worse game, and the day's game can't be played t
 }
 
 test "a better game raises the best score, but only once it's finished" {
-  tab = open_saved(`{"free": {"seed": 1}, "best": 20}`)
+  tab = open_quietly(best: 20)
   play_cards(tab, "{first_line} {second_line}")
   tab.click("Step out with 36")
   expect text_of(tab, ".total dd") == "36 best 20"
@@ -110,7 +111,7 @@ test "a better game raises the best score, but only once it's finished" {
 }
 
 test "each way to deal a free game keeps the best score, the rhyme book and today's game" {
-  tab = open_saved(`{"free": {"seed": 1}}`)
+  tab = open_quietly()
   play_whole_game(tab)
   tab.click("Keep skipping")
   for button in ["New game", "Play again", "Keep skipping"] {
@@ -151,7 +152,7 @@ test "an open tab gets the new day's game, but not in the middle of the old one"
   wait(24h)
   for tab in [idle, busy] { tab.show() }
   expect hand(idle) == next_days_hand and idle.is_disabled(css(".give.left"))
-  expect hand(busy) == ["2", "5", "12", "13", "17"]
+  expect hand(busy) == hand_after_one_jump
 }
 
 // The clock starts at 22:00 on 28 February in Samoa, and it's 1 March in UTC throughout.
@@ -175,12 +176,12 @@ test "east of Greenwich, the next day's game comes while it's still the day befo
 }
 
 test "the old day's game can be finished after midnight, and is shared under its own date" {
-  tab = open_saved(`{"free": {"seed": 1}}`)
+  tab = open_quietly()
   play_cards(tab, "4>")
   come_back_after(tab, 24h)
   tab.click("Free play")
   tab.click("Today's game")
-  expect hand(tab) == ["2", "5", "12", "13", "17"]
+  expect hand(tab) == hand_after_one_jump
   trip_three_times(tab)
   tab.click("Copy result")
   expect (tab.copied() else "").starts_with("Between Two Ropes, 2027-03-01\n")
@@ -189,23 +190,23 @@ test "the old day's game can be finished after midnight, and is shared under its
 }
 
 test "a reload after midnight keeps a half-played game, and a new visit gets the new day's" {
-  tab = open_saved(`{"free": {"seed": 1}}`)
+  tab = open_quietly()
   play_cards(tab, "4>")
   wait(24h)
   tab.reload()
-  expect hand(tab) == ["2", "5", "12", "13", "17"]
+  expect hand(tab) == hand_after_one_jump
   expect hand(open_tab("/")) == next_days_hand
 }
 
 test "a tab that was left on free play overnight has the new day's game" {
-  tab = open_free_game(1)
+  tab = open_free_game(spare_seed)
   come_back_after(tab, 24h)
   tab.click("Today's game")
   expect hand(tab) == next_days_hand
 }
 
 test "a click on Today's game brings the new day's, in a tab that never left the screen" {
-  tab = open_saved(`{"free": {"seed": 1}}`)
+  tab = open_quietly()
   play_cards(tab, "4>")
   come_back_after(tab, 24h)
   trip_three_times(tab)
@@ -215,12 +216,12 @@ test "a click on Today's game brings the new day's, in a tab that never left the
 
 // A screen reader may send a click with no pointer or key event.
 test "a click alone on Today's game brings the new day's, unless the old one is half played" {
-  tab = open_saved(`{"free": {"seed": 1}}`)
+  tab = open_quietly()
   is_begun = each(false, true)
   if is_begun { play_cards(tab, "4>") }
   wait(24h)
   tab.fire_event("Today's game", "click")
-  expect hand(tab) == if is_begun { ["2", "5", "12", "13", "17"] } else { next_days_hand }
+  expect hand(tab) == if is_begun { hand_after_one_jump } else { next_days_hand }
 }
 
 type WayBack =
@@ -250,7 +251,7 @@ fn go_back(tab: BrowserTab, way: WayBack) {
 
 test "every way back leads to the new day's game, but only once the old one isn't half played" {
   set_time_limit(120s)
-  tab = open_saved(`{"free": {"seed": 1}}`)
+  tab = open_quietly()
   played = each(Played.all)
   way = each(WayBack.all)
   play_until(tab, played)
@@ -285,10 +286,10 @@ test "each kind of control does the same for a click alone as for a mouse's, aft
 
 // A tab that's frozen doesn't hear what another one saves.
 test "a tab that's behind can't undo a trip, or lose what another has earned" {
-  tab = open_saved(`{"free": {"seed": 1}}`)
+  tab = open_quietly()
   elsewhere = """
-    \{"free": \{"seed": 1}, "best": 50, "learned": [["goat", 2]],
-     "dailies": [\{"seed": 20878, "steps": [\{"jump": \{"slot": 1, "side": "left"}}]}]}
+    \{"free": \{"seed": {spare_seed}}, "best": 50, "learned": [["goat", 2]],
+     "dailies": [\{"seed": {first_of_march}, "steps": [\{"jump": \{"slot": 1, "side": "left"}}]}]}
     """
   tab.store(:local, "progress", elsewhere, is_heard: false)
   play_cards(tab, "4>")
@@ -306,12 +307,14 @@ test "a tab that's behind can deal a free game without losing a newer best score
 }
 
 test "a tab that's behind doesn't deal over a free game that another has begun" {
-  tab = open_free_game(1)
+  tab = open_free_game(spare_seed)
   trip_three_times(tab)
-  elsewhere = `{"free": {"seed": 20878, "steps": [{"jump": {"slot": 0, "side": "right"}}]}}`
+  elsewhere = """
+    \{"free": \{"seed": {first_of_march}, "steps": [\{"jump": \{"slot": 0, "side": "right"}}]}}
+    """
   tab.store(:local, "progress", elsewhere, is_heard: false)
   tab.click("Play again")
-  expect hand(tab) == ["2", "5", "12", "13", "17"]
+  expect hand(tab) == hand_after_one_jump
 }
 
 test "a yes gives up only the game that was asked about" {
@@ -329,7 +332,7 @@ test "a yes gives up only the game that was asked about" {
 // It tabs to the buttons and doesn't name them, so that it tries any that's added later.
 test "no button of a tab that's behind changes the free game that another is playing" {
   set_time_limit(120s)
-  tab = open_free_game(1)
+  tab = open_free_game(spare_seed)
   played = each(Played.all)
   play_until(tab, played)
   if each(false, true) {
@@ -372,7 +375,7 @@ fn practise_first_turn(tab: BrowserTab) {
 
 test "midnight doesn't interrupt a practice, and the new day's game comes when it ends" {
   set_time_limit(120s)
-  tab = open_saved(`{"free": {"seed": 1}}`)
+  tab = open_quietly()
   play_whole_game(tab)
   practise_first_turn(tab)
   before = tab.screen()
@@ -385,7 +388,7 @@ test "midnight doesn't interrupt a practice, and the new day's game comes when i
 
 test "midnight doesn't interrupt a look back, or the practice that follows it" {
   set_time_limit(120s)
-  tab = open_saved(`{"free": {"seed": 1}}`)
+  tab = open_quietly()
   play_whole_game(tab)
   tab.click("Look back at turn 1")
   _ = par_line(tab)
@@ -407,7 +410,7 @@ test "midnight doesn't interrupt a look back, or the practice that follows it" {
 
 test "a practice that runs past midnight doesn't by itself take away the day's result" {
   set_time_limit(120s)
-  tab = open_saved(`{"free": {"seed": 1}}`)
+  tab = open_quietly()
   play_whole_game(tab)
   practise_first_turn(tab)
   come_back_after(tab, 1m)
@@ -417,7 +420,7 @@ test "a practice that runs past midnight doesn't by itself take away the day's r
 }
 
 test "another tab can play on or deal again, without interrupting a look back or a practice" {
-  tab = open_free_game(20878)
+  tab = open_free_game(first_of_march)
   play_cards(tab, "<17")
   other = open_tab("/")
   other.click("Free play")
@@ -443,10 +446,11 @@ test "another tab can play on or deal again, without interrupting a look back or
   expect hand(tab) == hand(other) and hand(tab) != opening_hand
 }
 
-// This seed deals the same cards as the day's game.
 test "a picked game's final screen says that it doesn't count, above or below the best" {
   best = each(20, 50)
-  tab = open_saved("\{\"free\": \{\"seed\": 20878, \"origin\": \"picked\"}, \"best\": {best}}")
+  tab = open_saved("""
+    \{"free": \{"seed": {first_of_march}, "origin": "picked"}, "best": {best}}
+    """)
   tab.click("Free play")
   play_whole_game(tab)
   expect text_of(tab, ".rank")

@@ -3,7 +3,7 @@ import ./helpers {
   first_line, open_free_game, play_cards, play_whole_game, second_line, trip_three_times,
 }
 import ./rules/board { Move }
-import ./rules/fixtures { after_jumps }
+import ./rules/fixtures { after_jumps, first_of_march }
 import ./rules/game_number { seed_of }
 
 // This test and the next have every way in which a turn can end.
@@ -46,7 +46,7 @@ test "the copied result has the date, each turn and the total" with test_tabs {
 
 // This seed is from before games had numbers, and deals the same cards as the day's game.
 test "a free game is copied without a date, and its lost lines are yellow" with test_tabs {
-  tab = open_free_game(20878)
+  tab = open_free_game(first_of_march)
   play_cards(tab, "{first_line} {second_line} 19>")
   tab.click("Next turn")
   play_cards(tab, "10> 19>")

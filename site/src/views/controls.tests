@@ -1,7 +1,7 @@
-import test_tabs { BrowserTab, css, open_tab, wait }
+import test_tabs { BrowserTab, css, open_tab }
 import ../helpers {
-  deal_number, first_line, open_free_game, open_saved, pick, play_cards, second_line, text_of,
-  try_from,
+  deal_number, first_line, go_to_second_of_march, open_free_game, open_quietly, pick, play_cards,
+  second_line, spare_seed, text_of, try_from,
 }
 
 with test_tabs
@@ -29,7 +29,7 @@ test "a hint stops at the line's end when the counter says 5" {
 }
 
 test "once three hints are spent, neither a new turn nor a reload brings another" {
-  tab = open_saved(`{"free": {"seed": 1}}`)
+  tab = open_quietly()
   tab.click("Hint (3)")
   play_cards(tab, first_line)
   tab.click("Hint (2)")
@@ -57,8 +57,7 @@ test "a hint isn't wasted on a hand that has no safe beat" {
 
 test "a hint stops at the end of the rhyme, though the counter doesn't" {
   tab = open_tab("/")
-  wait(24h)
-  tab.reload()
+  go_to_second_of_march(tab)
   play_cards(tab, "<7 <3 <7 8> 10> 8> 17> 12> 9> 11> <10 5> <16 <12 <4")
   tab.click("Hint (3)")
   expect text_of(tab, ".count") == "2 safe beats"
@@ -69,7 +68,7 @@ test "a hint stops at the end of the rhyme, though the counter doesn't" {
 const warning_at_36 = "Hint: 14 to Dot, then 14. That's only 2 of the 4 beats you need, so going on risks your 36. You can step out now."
 
 test "a hint that can't finish the next line says so, even after a reload" {
-  tab = open_saved(`{"free": {"seed": 1}}`)
+  tab = open_quietly()
   play_cards(tab, "{first_line} {second_line}")
   tab.click("Hint (3)")
   expect text_of(tab, ".advice") == warning_at_36
@@ -80,7 +79,7 @@ test "a hint that can't finish the next line says so, even after a reload" {
 }
 
 test "a hint's warning gives way to a card that's picked up, and ends with the next jump" {
-  tab = open_saved(`{"free": {"seed": 1}}`)
+  tab = open_quietly()
   play_cards(tab, "{first_line} {second_line}")
   tab.click("Hint (3)")
   pick(tab, "14")
@@ -92,7 +91,7 @@ test "a hint's warning gives way to a card that's picked up, and ends with the n
 }
 
 test "a hint of one card goes straight on to its warning" {
-  tab = open_saved(`{"free": {"seed": 1}}`)
+  tab = open_quietly()
   play_cards(tab, "{first_line} {second_line} 14> 6> 14> 8>")
   tab.click("Hint (3)")
   expect text_of(tab, ".advice")
@@ -100,9 +99,8 @@ test "a hint of one card goes straight on to its warning" {
 }
 
 test "a hint that can finish the next line has no warning" {
-  tab = open_saved(`{"free": {"seed": 1}}`)
-  wait(24h)
-  tab.reload()
+  tab = open_quietly()
+  go_to_second_of_march(tab)
   play_cards(tab, "<7 <3 7> 10>")
   tab.click("Hint (3)")
   expect text_of(tab, ".advice")
@@ -112,7 +110,7 @@ test "a hint that can finish the next line has no warning" {
 const seven_beats = "4> 12> 17> 5> 15> 3> 3>"
 
 test "a hint doesn't go on into a line that it can't finish, after a reload or in a practice" {
-  tab = open_saved(`{"free": {"seed": 1}}`)
+  tab = open_quietly()
   play_cards(tab, seven_beats)
   tab.click("Hint (3)")
   shown = "2 safe beats | Hint: 14 to Dot. That finishes the line. | 14 ← 1"
@@ -132,7 +130,7 @@ test "a hint doesn't go on into a line that it can't finish, after a reload or i
 }
 
 fn open_482913() -> BrowserTab {
-  tab = open_free_game(1)
+  tab = open_free_game(spare_seed)
   deal_number(tab, "482913")
   tab
 }

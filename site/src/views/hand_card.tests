@@ -1,6 +1,8 @@
 import random
 import test_tabs { BrowserTab, css, open_blank_tab, open_tab }
-import ../helpers { first_line, hand, play_cards, second_line, text_of }
+import ../helpers {
+  first_line, hand, hand_after_one_jump, opening_hand, play_cards, second_line, text_of,
+}
 
 with test_tabs
 
@@ -35,11 +37,11 @@ test "a finger's swipe plays the card, unless it's interrupted" {
   tab.finger_down("4, fits", 30.0, 40.0)
   tab.finger_move("4, fits", 130.0, 40.0)
   tab.cancel_touch()
-  expect hand(tab) == ["2", "4", "12", "13", "17"] and text_of(tab, ".dragged") == ""
+  expect hand(tab) == opening_hand and text_of(tab, ".dragged") == ""
   tab.finger_down("4, fits", 30.0, 40.0)
   tab.finger_move("4, fits", 130.0, 40.0)
   tab.finger_up()
-  expect hand(tab) == ["2", "5", "12", "13", "17"]
+  expect hand(tab) == hand_after_one_jump
 }
 
 // The hand is 2, 2, 14, 14 and 19, and the pot is 36.

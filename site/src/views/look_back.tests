@@ -1,12 +1,11 @@
 import test_tabs { BrowserTab, css, wait }
 import ../helpers {
-  beat_row, first_line, open_free_game, open_saved, par_line, shown_moves, trip_three_times,
-  play_cards, play_whole_game, second_line, text_of,
+  beat_row, first_line, go_to_second_of_march, open_free_game, open_quietly, par_line, play_cards,
+  play_whole_game, second_line, shown_moves, text_of, trip_three_times,
 }
+import ../rules/fixtures { first_of_march }
 
 with test_tabs
-
-fn open_quietly() -> BrowserTab { open_saved(`{"free": {"seed": 1}}`) }
 
 fn gamble_and_look_back(tab: BrowserTab) {
   play_cards(tab, "{first_line} {second_line} <14 <14")
@@ -66,7 +65,7 @@ test "the scorecard looks back at a finished turn during a later one, even after
 }
 
 test "the final screen looks back at the third turn, and the scorecard at each" {
-  tab = open_free_game(20878)
+  tab = open_free_game(first_of_march)
   play_whole_game(tab)
   for (button, title, rows) in [
     ("Look back", "Turn 3: Granny's Goat", 5),
@@ -86,8 +85,7 @@ test "stepping out is judged by the next line, if there is one" {
     ("<7 <3 <7 8> 10> 8> 17> 12> 9> 11> <10 5> <16 <12 <4 <9", 136, "You finished the rhyme."),
   )
   tab = open_quietly()
-  wait(24h)
-  tab.reload()
+  go_to_second_of_march(tab)
   play_cards(tab, moves)
   tab.click("Step out with {pot}")
   tab.click("Look back")
@@ -97,7 +95,7 @@ test "stepping out is judged by the next line, if there is one" {
 }
 
 test "the moves that are shown score the par, when they're played in a fresh game" {
-  (tab, fresh) = (open_quietly(), open_saved(`{"free": {"seed": 1}}`, browser: "other"))
+  (tab, fresh) = (open_quietly(), open_quietly(browser: "other"))
   gamble_and_look_back(tab)
   expect par_line(tab).ends_with(" 78.") and not tab.is_visible("Then step out.")
   play_cards(fresh, shown_moves(tab))

@@ -2,9 +2,10 @@
 import random
 import test_tabs { BrowserTab, css, open_blank_tab, open_tab, wait }
 import ../helpers {
-  deal_number, follow_hint, hand, open_free_game, open_saved, play_cards, play_safe, play_safe_turn,
-  play_whole_game, text_of, try_from,
+  deal_number, follow_hint, hand, hand_after_one_jump, open_free_game, open_saved, opening_hand,
+  play_cards, play_safe, play_safe_turn, play_whole_game, text_of, try_from,
 }
+import ../rules/fixtures { first_of_march }
 import ../rules/game_number { seed_of }
 
 with test_tabs
@@ -164,13 +165,13 @@ test "the game's keys do nothing while the box is open, wherever its focus is" {
   expect tab.screen() == screen and text_of(tab, ".hand [aria-pressed=true]") == held
 }
 
-// This seed could pass for a number, and deals the same cards as the day's game.
+// This is the text as the old page wrote it. Its seed is 1 March's, which could pass for a number.
 test "a free game from before there were numbers keeps its cards and moves, and still counts" {
   tab = open_saved(
     `{"free":{"seed":20878,"steps":[{"jump":{"slot":0,"side":"right"}}]},"dailies":[],"best":20,"learned":[]}`
   )
   tab.click("Free play")
-  expect hand(tab) == ["2", "5", "12", "13", "17"] and text_of(tab, ".pot") == "1"
+  expect hand(tab) == hand_after_one_jump and text_of(tab, ".pot") == "1"
   expect tab.is_enabled("Pick a game")
   play_cards(tab, "12> 17> 5>")
   tab.click("Step out with 10")
@@ -184,10 +185,10 @@ test "a free game from before there were numbers keeps its cards and moves, and 
 
 test "today's game has no number, and typing the day's own doesn't deal its cards" {
   tab = open_new()
-  deal_number(tab, "20878")
-  expect hand(tab) != ["2", "4", "12", "13", "17"]
+  deal_number(tab, "{first_of_march}")
+  expect hand(tab) != opening_hand
   tab.click("Today's game")
-  expect hand(tab) == ["2", "4", "12", "13", "17"] and tab.count(css(".pick")) == 0
+  expect hand(tab) == opening_hand and tab.count(css(".pick")) == 0
   play_whole_game(tab)
   expect text_of(tab, ".total dd") == "46 best 46"
   tab.click("Copy result")

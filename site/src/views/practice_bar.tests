@@ -1,14 +1,14 @@
 // A practice, from "Try from here" to each way of leaving it.
 import random
-import test_tabs { BrowserTab, css, wait }
+import test_tabs { BrowserTab, css }
 import ../helpers {
-  first_line, hand, open_free_game, open_saved, par_line, pick, play_cards, play_whole_game,
-  second_line, shown_moves, text_of, try_from,
+  first_line, go_to_second_of_march, hand, open_free_game, open_quietly, par_line, pick, play_cards,
+  play_whole_game, second_line, shown_moves, text_of, try_from,
 }
+import ../rules/fixtures { first_of_march }
 
 with test_tabs
 
-fn open_quietly() -> BrowserTab { open_saved(`{"free": {"seed": 1}}`) }
 fn ropes(tab: BrowserTab) -> Text { text_of(tab, ".place-0 b") }
 fn is_practising(tab: BrowserTab) -> Bool { tab.is_visible("Practice: scores nothing") }
 
@@ -78,8 +78,7 @@ test "a practice during a later turn leaves that turn, its hints and the book as
 
 test "the moves of Show me how score 136 in practice, with a free hint for each line" {
   tab = open_quietly()
-  wait(24h)
-  tab.reload()
+  go_to_second_of_march(tab)
   play_cards(tab, "<7 <3 7> 10>")
   tab.click("Step out with 10")
   tab.click("Look back")
@@ -103,7 +102,7 @@ test "the moves of Show me how score 136 in practice, with a free hint for each 
 test "each way out ends a practice, in either game, and leaves no card picked up" {
   mode = each("Today's game", "Free play")
   way_out = each("Back to the game", "Today's game", "Free play", "arrow")
-  tab = open_free_game(20878)
+  tab = open_free_game(first_of_march)
   for game in ["Free play", "Today's game", mode] {
     tab.click(game)
     if not tab.is_visible("Look back at turn 1") {
@@ -170,7 +169,7 @@ test "a look back and a practice work by touch alone" {
 // It finds the buttons and doesn't name them, so that it tries any that's added later.
 test "no button of a look back or a practice changes what's saved, or the copied result" {
   set_time_limit(120s)
-  tab = open_free_game(20878)
+  tab = open_free_game(first_of_march)
   play_whole_game(tab)
   tab.click("Copy result")
   (saved, copied) = (tab.stored(:local, "progress"), tab.copied())

@@ -2,12 +2,10 @@
 import random { Rng }
 import test_tabs { BrowserTab, css }
 import ../helpers {
-  deal_number, first_line, hand, open_saved, play_cards, text_of, trip_three_times, try_from,
+  deal_number, first_line, hand, open_quietly, play_cards, trip_three_times, try_from,
 }
 
 with test_tabs
-
-fn open_quietly() -> BrowserTab { open_saved(`{"free": {"seed": 1}}`) }
 
 // The advice and a look back's par are live regions too, with tests of their own.
 const live_regions = ":is([role=status], [role=alert], [aria-live]):not(.advice, .par)"

@@ -1,5 +1,7 @@
-import test_tabs { css, open_tab, wait }
-import ../helpers { first_line, open_saved, play_cards, play_whole_game, text_of }
+import test_tabs { css, open_tab }
+import ../helpers {
+  first_line, go_to_second_of_march, open_quietly, play_cards, play_whole_game, text_of,
+}
 
 with test_tabs
 
@@ -20,7 +22,7 @@ test "the book has the lines that were scored, and none from a turn that tripped
 }
 
 test "a longer streak adds lines to a rhyme, and a shorter one takes none away" {
-  tab = open_saved(`{"free": {"seed": 1}, "learned": [["hen", 1], ["goat", 3]]}`)
+  tab = open_quietly(learned: `[["hen", 1], ["goat", 3]]`)
   play_whole_game(tab)
   tab.click("Rhyme book")
   expect tab.texts(css(".book .line")) == [
@@ -34,7 +36,7 @@ test "a longer streak adds lines to a rhyme, and a shorter one takes none away" 
 }
 
 test "a line that was jumped before a trip isn't kept" {
-  tab = open_saved(`{"free": {"seed": 1}}`)
+  tab = open_quietly()
   play_cards(tab, "{first_line} 2>")
   expect tab.is_visible("Tripped!")
   tab.click("Rhyme book")
@@ -43,10 +45,7 @@ test "a line that was jumped before a trip isn't kept" {
 
 test "a whole rhyme ends the jumping, scores 136, and is finished in the book" {
   tab = open_tab("/")
-
-  // The next day's first turn can be played to the end.
-  wait(24h)
-  tab.reload()
+  go_to_second_of_march(tab)
   play_cards(tab, "<7 <3 <7 8> 10> 8> 17> 12> 9> 11> <10 5> <16 <12 <4 <9")
   expect text_of(tab, ".advice") == "That's the whole rhyme! Step out and take a bow."
   expect tab.count(css(".hand button:disabled")) == 5
