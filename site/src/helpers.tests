@@ -5,6 +5,8 @@
 //   2      1 5 9 16 8      16 18 10 4 9    2 4 5 10 13     19 10 6 16 17 8 17 3
 //   3      15 10 1 4 11    7 9 8 13 12     3 8 9 13 19     18 15 2 4 11 12 4 7
 import test_tabs { BrowserTab, becomes_true, css, open_blank_tab, wait }
+import ./rules/fixtures { Player }
+import ./rules/game { Game, Step }
 
 // "4>" gives a 4 to Moe on the right, and "<13" gives a 13 to Dot on the left.
 pub const first_line = "4> 12> 17> 5>"
@@ -135,5 +137,20 @@ pub fn follow_hint(tab: BrowserTab) {
     ["Hint:", card, "to", "Dot", ..] => play_cards(tab, "<{card}")
     ["Hint:", card, "to", "Moe", ..] | ["Hint:", "play", card, ..] => play_cards(tab, "{card}>")
     else => panic("{advice} isn't a hint")
+  }
+}
+
+// Plays whole games on the page.
+pub const player = Player { steps_out: 0.4, takes_hint: 0.2, plays_safe: 0.95 }
+
+pub fn take_on_page(tab: BrowserTab, game: Game, step: Step) {
+  match step {
+    :jump(move) => {
+      tab.click(css("#card-{move.slot}"))
+      tab.click(css(".give.{move.side.name}"))
+    }
+    :step_out => tab.click("Step out with {game.turn().pot()}")
+    :next_turn => tab.click("Next turn")
+    :hint => tab.click("Hint ({game.hints_left})")
   }
 }

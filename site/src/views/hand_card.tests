@@ -82,7 +82,7 @@ test "a pinch on two cards plays neither" {
   expect_one_finger_plays(tab)
 }
 
-test "nor does a pinch with one finger above the hand, whichever lands or lifts first" {
+test "a pinch with one finger above the hand plays nothing, whichever lands or lifts first" {
   set_time_limit(120s)
   tab = open_phone_at_36()
   targets = [card_at(3), css(".advice")]

@@ -1,11 +1,41 @@
-// What a screen reader is told when a turn ends.
+// What the screen says when a turn ends, and what a screen reader is told.
 import random { Rng }
-import test_tabs { BrowserTab, css }
+import test_tabs { BrowserTab, css, open_tab }
 import ../helpers {
-  deal_number, first_line, hand, open_quietly, play_cards, trip_three_times, try_from,
+  deal_number, first_line, hand, open_quietly, play_cards, second_line, text_of, trip_three_times,
+  try_from,
 }
 
 with test_tabs
+
+test "a card is named if another would have fitted" {
+  tab = open_tab("/")
+  play_cards(tab, "<17")
+  expect text_of(tab, ".result p") == "17 isn't between 2 and 9."
+}
+
+test "when nothing fitted, the result and the picture name no card, however the player tripped" {
+  tab = open_tab("/")
+  play_cards(tab, "{first_line} {second_line} <14 <14")
+  if each(true, false) { tab.click("Take the tumble") } else { play_cards(tab, "2>") }
+  expect text_of(tab, ".result p")
+    == "Nothing in your hand was between 11 and 17. There goes your pot of 55."
+  expect tab.count(css(".tried, .tag.you")) == 0
+}
+
+test "the game's last screen names no card either, if nothing fitted" {
+  tab = open_tab("/")
+  for moves in ["<17", "10> 19>"] {
+    play_cards(tab, moves)
+    tab.click("Next turn")
+  }
+
+  play_cards(tab, "13>")
+  tab.click("Take the tumble")
+  expect tab.is_visible("Final score: 0")
+  expect tab.texts(css(".result p"))[0]
+    == "Tripped! Nothing in your hand was between 9 and 15. There goes your pot of 1."
+}
 
 // The advice and a look back's par are live regions too, with tests of their own.
 const live_regions = ":is([role=status], [role=alert], [aria-live]):not(.advice, .par)"
@@ -20,7 +50,7 @@ test "a trip is announced, and the focus goes to Next turn" {
   expect announced(tab) == ["Tripped! 17 isn't between 2 and 9."] and tab.is_focused("Next turn")
 }
 
-test "so is stepping out, in a game and in a practice" {
+test "stepping out is announced, in a game and in a practice" {
   tab = open_quietly()
   play_cards(tab, first_line)
   tab.click("Step out with 10")
