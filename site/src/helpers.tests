@@ -7,6 +7,7 @@
 import test_tabs { BrowserTab, becomes_true, css, open_blank_tab, wait }
 import ./rules/fixtures { Player }
 import ./rules/game { Game, Step }
+import ./rules/game_number { GameNumber }
 
 // "4>" gives a 4 to Moe on the right, and "<13" gives a 13 to Dot on the left.
 pub const first_line = "4> 12> 17> 5>"
@@ -14,6 +15,8 @@ pub const second_line = "15> 3> 3> <13"
 
 pub const opening_hand: List<Text> = ["2", "4", "12", "13", "17"]
 pub const hand_after_one_jump: List<Text> = ["2", "5", "12", "13", "17"]
+
+pub const not_counted = "A game picked by number doesn't count toward your best."
 
 // Saved progress has to have a free game. This is its seed wherever any cards would do.
 pub const spare_seed = 1
@@ -40,7 +43,16 @@ pub fn open_free_game(seed: Int, browser: Str = "tab") -> BrowserTab {
   tab
 }
 
-// That day's first turn can be played to the end of the rhyme.
+// Opens free play in a browser that has saved no game.
+pub fn open_new(browser: Str = "tab") -> BrowserTab {
+  tab = open_blank_tab(browser: browser)
+  tab.store(:local, "sound", "false")
+  tab.visit("/")
+  tab.click("Free play")
+  tab
+}
+
+// The first turn of 2 March can be played to the end of the rhyme.
 pub fn go_to_second_of_march(tab: BrowserTab) {
   wait(24h)
   tab.reload()
@@ -61,12 +73,6 @@ pub fn play_cards(tab: BrowserTab, moves: Str) {
 
 pub fn hand(tab: BrowserTab) -> List<Text> { tab.texts(css(".hand b")) }
 pub fn text_of(tab: BrowserTab, selector: Str) -> Text { tab.texts(css(selector)).join(" | ") }
-
-// A row of the look back that's open: its beat, the ropes, the hand, the safe beats and the deed.
-pub fn beat_row(tab: BrowserTab, beat: Int) -> Text {
-  row = ".beats tbody tr:nth-child({beat})"
-  text_of(tab, "{row} td:nth-child(-n+5), {row} .did, {row} .slip")
-}
 
 // Waits for the par of the look back that's open, for the two seconds that it may take.
 pub fn par_line(tab: BrowserTab) -> Text {
@@ -90,6 +96,14 @@ pub fn try_from(tab: BrowserTab, beat: Int) {
   tab.click(css(".beats tbody tr:nth-child({beat}) button", text: "Try from here"))
 }
 
+// Leaves a practice one jump in, with the 12 picked up.
+pub fn practise_first_turn(tab: BrowserTab) {
+  tab.click("Look back at turn 1")
+  try_from(tab, 1)
+  play_cards(tab, "4>")
+  pick(tab, "12")
+}
+
 // Scores 36, trips on the second beat, and then scores 10.
 pub fn play_whole_game(tab: BrowserTab) {
   play_cards(tab, "{first_line} {second_line}")
@@ -107,6 +121,21 @@ pub fn trip_three_times(tab: BrowserTab) {
     while not tab.is_visible(css(".result")) { play_cards(tab, "{hand(tab)[0]}>") }
     if turn < 3 { tab.click("Next turn") }
   }
+}
+
+pub type Played = untouched | begun | finished
+
+pub fn play_until(tab: BrowserTab, played: Played) {
+  match played {
+    :untouched => {}
+    :begun => tab.click("Hint (3)")
+    :finished => trip_three_times(tab)
+  }
+}
+
+pub fn shown_number(tab: BrowserTab) -> GameNumber {
+  GameNumber.of(text_of(tab, ".pick").replace("Game ", "").to_int() else 0)
+    else panic("no number is showing")
 }
 
 // Opens the number's box, types this and presses "Deal".

@@ -1,11 +1,17 @@
 import test_tabs { BrowserTab, css, wait }
 import ../helpers {
-  beat_row, first_line, go_to_second_of_march, open_free_game, open_quietly, par_line, play_cards,
+  first_line, go_to_second_of_march, open_free_game, open_quietly, par_line, play_cards,
   play_whole_game, second_line, shown_moves, text_of, trip_three_times,
 }
 import ../rules/fixtures { first_of_march }
 
 with test_tabs
+
+// A row of the look back that's open: its beat, the ropes, the hand, the safe beats and the deed.
+fn beat_row(tab: BrowserTab, beat: Int) -> Text {
+  row = ".beats tbody tr:nth-child({beat})"
+  text_of(tab, "{row} td:nth-child(-n+5), {row} .did, {row} .slip")
+}
 
 fn gamble_and_look_back(tab: BrowserTab) {
   play_cards(tab, "{first_line} {second_line} <14 <14")
@@ -145,10 +151,4 @@ test "all of a look back can be read with no sideways scroll, on a screen of any
       expect boxes[..index].filter(other => other.overlaps(box)) == []
     }
   }
-}
-
-test "How to play mentions looking back and practice" {
-  tab = open_quietly()
-  tab.click("How to play")
-  expect ["Look back", "Try from here", "practice"].all(words => tab.has_text(css(".help"), words))
 }

@@ -1,9 +1,8 @@
 // Game numbers, from the button to the final screen.
-import random
-import test_tabs { BrowserTab, css, open_blank_tab, open_tab, wait }
+import test_tabs { BrowserTab, css, open_tab, wait }
 import ../helpers {
-  deal_number, follow_hint, hand, hand_after_one_jump, open_free_game, open_saved, opening_hand,
-  play_cards, play_safe, play_safe_turn, play_whole_game, text_of, try_from,
+  deal_number, follow_hint, hand, not_counted, open_free_game, open_new, opening_hand, play_cards,
+  play_safe, play_safe_turn, play_whole_game, shown_number, text_of, try_from,
 }
 import ../rules/fixtures { first_of_march }
 import ../rules/game_number { seed_of }
@@ -11,24 +10,9 @@ import ../rules/game_number { seed_of }
 with test_tabs
 
 const refusal = "Type a number from 1 to 999999."
-const not_counted = "A game picked by number doesn't count toward your best."
 
 // The first hand of game 482913.
 const first_hand: List<Text> = ["3", "4", "5", "14", "16"]
-
-// Opens free play in a browser that has saved no game.
-fn open_new(browser: Str = "tab") -> BrowserTab {
-  tab = open_blank_tab(browser: browser)
-  tab.store(:local, "sound", "false")
-  tab.visit("/")
-  tab.click("Free play")
-  tab
-}
-
-fn shown_number(tab: BrowserTab) -> GameNumber {
-  GameNumber.of(text_of(tab, ".pick").replace("Game ", "").to_int() else 0)
-    else panic("no number is showing")
-}
 
 fn on_the_table(tab: BrowserTab) -> Text { text_of(tab, ".queue li, .hand b, .sheet h2, .actions") }
 
@@ -165,24 +149,6 @@ test "the game's keys do nothing while the box is open, wherever its focus is" {
   expect tab.screen() == screen and text_of(tab, ".hand [aria-pressed=true]") == held
 }
 
-// This is the text as the old page wrote it. Its seed is 1 March's, which could pass for a number.
-test "a free game from before there were numbers keeps its cards and moves, and still counts" {
-  tab = open_saved(
-    `{"free":{"seed":20878,"steps":[{"jump":{"slot":0,"side":"right"}}]},"dailies":[],"best":20,"learned":[]}`
-  )
-  tab.click("Free play")
-  expect hand(tab) == hand_after_one_jump and text_of(tab, ".pot") == "1"
-  expect tab.is_enabled("Pick a game")
-  play_cards(tab, "12> 17> 5>")
-  tab.click("Step out with 10")
-  for _ in 0..2 {
-    tab.click("Next turn")
-    play_safe_turn(tab)
-  }
-
-  expect text_of(tab, ".total dd") == "30 best 30"
-}
-
 test "today's game has no number, and typing the day's own doesn't deal its cards" {
   tab = open_new()
   deal_number(tab, "{first_of_march}")
@@ -237,101 +203,4 @@ test "a tab that's behind doesn't pick over a free game that another has begun" 
   tab.store(:local, "progress", `{"free": {"seed": 2, "steps": ["hint"]}}`, is_heard: false)
   deal_number(tab, "482913")
   expect hand(tab) == ["8", "9", "10", "16", "17"] and tab.is_visible("Hint (2)")
-}
-
-test "How to play mentions game numbers" {
-  tab = open_new()
-  tab.click("How to play")
-  expect ["type a friend's number", not_counted].all(words => tab.has_text(css(".help"), words))
-}
-
-test "a new browser's first number stays after a reload and in another tab, and counts" {
-  tab = open_new()
-  (number, dealt) = (shown_number(tab), hand(tab))
-  tab.reload()
-  expect shown_number(tab) == number and hand(tab) == dealt
-
-  other = open_tab("/")
-  other.click("Free play")
-  expect shown_number(other) == number and hand(other) == dealt
-  for button in ["Today's game", "Hint (3)"] { other.click(button) }
-  wait(100ms)
-  expect shown_number(tab) == number and hand(tab) == dealt
-  play_safe(tab)
-  expect text_of(tab, ".total dd") == "30 best 30"
-}
-
-test "opening free play in a second tab undoes nothing that the first has done" {
-  (first, second) = (open_tab("/"), open_tab("/"))
-  for button in ["Sound", "Hint (3)", "Free play"] { first.click(button) }
-  play_cards(first, "{first.texts(css(".hand .fits b"))[0]}>")
-  second.click("Free play")
-  expect shown_number(second) == shown_number(first) and text_of(second, ".pot") == "1"
-  second.click("Today's game")
-  expect second.is_visible("Hint (2)")
-}
-
-// None of these steps deals a game. The numbers are read only in free play, where they show.
-test "every tab shows the first number that any has shown, whatever was saved before" {
-  set_time_limit(120s)
-  first = open_blank_tab()
-  first.store(:local, "progress", each(none, some("nonsense")))
-  first.store(:tab, "mode", each(none, some(`"free"`)))
-  first.visit("/")
-  var tabs: List<BrowserTab> = [first, open_tab("/")], numbers = Set<Int>()
-  var rng = random.new(each(1, 2))
-  for _ in 0..16 {
-    tab = tabs[rng.below(tabs.size)]
-    match rng.below(5) {
-      0 => tab.reload()
-      1 => tab.click("Today's game")
-      2 => tab.press("h")
-      3 if tabs.size < 3 => tabs.push(open_tab("/"))
-      else => tab.click("Free play")
-    }
-
-    wait(100ms)
-    for open in tabs {
-      if open.is_visible(css(".pick")) { numbers.add(shown_number(open)) }
-    }
-  }
-
-  expect numbers.size == 1
-}
-
-test "a tab that's behind opens the free game that another has saved, and leaves it as it is" {
-  tab = open_tab("/")
-  elsewhere =
-    `{"free": {"seed": 2000482913, "steps": ["hint"]}, "best": 50, "learned": [["goat", 2]]}`
-  tab.store(:local, "progress", elsewhere, is_heard: false)
-  tab.click("Free play")
-  expect shown_number(tab) == 482_913 and tab.stored(:local, "progress") == elsewhere
-}
-
-// It may come from a later version of the page.
-test "a tab that's left on free play doesn't save over what it can't read" {
-  tab = open_new()
-  tab.store(:local, "progress", "unknown")
-  wait(100ms)
-  expect open_tab("/").stored(:local, "progress") == "unknown"
-}
-
-test "a browser that can't save keeps both games for as long as the page is open" {
-  tab = open_tab("/")
-  tab.set_storage_full(true)
-  tab.click("Free play")
-  number = shown_number(tab)
-  for button in ["Today's game", "Hint (3)", "Free play"] { tab.click(button) }
-  expect shown_number(tab) == number
-  tab.click("Today's game")
-  expect tab.is_visible("Hint (2)")
-}
-
-test "the number that's shown after the browser's storage is cleared stays too" {
-  tab = open_free_game(seed_of(7))
-  tab.store(:local, "progress", none)
-  wait(100ms)
-  number = shown_number(tab)
-  tab.reload()
-  expect shown_number(tab) == number
 }

@@ -2,9 +2,10 @@
 import random { Rng }
 import test_tabs { BrowserTab, css, open_tab }
 import ../helpers {
-  deal_number, first_line, hand, open_quietly, play_cards, second_line, text_of, trip_three_times,
-  try_from,
+  deal_number, first_line, hand, open_quietly, open_saved, play_cards, play_whole_game, second_line,
+  text_of, trip_three_times, try_from,
 }
+import ../rules/fixtures { first_of_march }
 
 with test_tabs
 
@@ -23,7 +24,7 @@ test "when nothing fitted, the result and the picture name no card, however the 
   expect tab.count(css(".tried, .tag.you")) == 0
 }
 
-test "the game's last screen names no card either, if nothing fitted" {
+test "the game's last screen names no card, if nothing fitted" {
   tab = open_tab("/")
   for moves in ["<17", "10> 19>"] {
     play_cards(tab, moves)
@@ -35,6 +36,18 @@ test "the game's last screen names no card either, if nothing fitted" {
   expect tab.is_visible("Final score: 0")
   expect tab.texts(css(".result p"))[0]
     == "Tripped! Nothing in your hand was between 9 and 15. There goes your pot of 1."
+}
+
+test "a picked game's final screen says that it doesn't count, above or below the best" {
+  best = each(20, 50)
+  tab = open_saved("""
+    \{"free": \{"seed": {first_of_march}, "origin": "picked"}, "best": {best}}
+    """)
+  tab.click("Free play")
+  play_whole_game(tab)
+  expect text_of(tab, ".rank")
+    == "You're finding your feet. A game picked by number doesn't count toward your best."
+  expect text_of(tab, ".total dd") == "46 best {best}"
 }
 
 // The advice and a look back's par are live regions too, with tests of their own.

@@ -1,11 +1,11 @@
 // A practice, from "Try from here" to each way of leaving it.
 import random
 import test_tabs { BrowserTab, css }
-import ../helpers {
+import ./helpers {
   first_line, go_to_second_of_march, hand, open_free_game, open_quietly, par_line, pick, play_cards,
   play_whole_game, second_line, shown_moves, text_of, try_from,
 }
-import ../rules/fixtures { first_of_march }
+import ./rules/fixtures { first_of_march }
 
 with test_tabs
 
