@@ -2,8 +2,8 @@
 import random
 import test_tabs { BrowserTab, css, open_blank_tab, open_tab, wait }
 import ./helpers {
-  hand, open_free_game, open_new, open_quietly, play_cards, play_safe, play_whole_game,
-  shown_number, text_of, trip_three_times,
+  deal_number, hand, not_counted, open_free_game, open_new, open_quietly, play_cards, play_safe,
+  play_whole_game, shown_number, text_of, trip_three_times,
 }
 import ./rules/game_number { seed_of }
 
@@ -31,6 +31,24 @@ test "after the day's game, a free game that was left half played is picked up a
   trip_three_times(tab)
   tab.click("Keep skipping")
   expect hand(tab) == held and tab.is_visible("Step out in 3 beats")
+}
+
+test "Keep skipping brings back a picked game that was half played, and it's still picked" {
+  tab = open_new()
+  deal_number(tab, "482913")
+  play_cards(tab, "3>")
+  tab.click("Today's game")
+  for moves in ["<17", "10> 19>"] {
+    play_cards(tab, moves)
+    tab.click("Next turn")
+  }
+
+  play_cards(tab, "3>")
+  tab.click("Keep skipping")
+  expect tab.is_visible("Game 482913") and text_of(tab, ".pot") == "1"
+  expect hand(tab) == ["4", "5", "10", "14", "16"]
+  trip_three_times(tab)
+  expect tab.has_text(css(".rank"), not_counted)
 }
 
 test "each way to deal a free game keeps the best score, the rhyme book and today's game" {

@@ -72,6 +72,7 @@ pub fn play_cards(tab: BrowserTab, moves: Str) {
 }
 
 pub fn hand(tab: BrowserTab) -> List<Text> { tab.texts(css(".hand b")) }
+pub fn picked_up(tab: BrowserTab) -> Text { text_of(tab, ".hand [aria-pressed=true]") }
 pub fn text_of(tab: BrowserTab, selector: Str) -> Text { tab.texts(css(selector)).join(" | ") }
 
 // Waits for the par of the look back that's open, for the two seconds that it may take.

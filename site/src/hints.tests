@@ -1,8 +1,8 @@
 // What a hint shows and costs, and how long it lasts.
 import test_tabs { BrowserTab, css, open_tab }
 import ./helpers {
-  deal_number, first_line, go_to_second_of_march, open_free_game, open_quietly, pick, play_cards,
-  second_line, spare_seed, text_of, try_from,
+  deal_number, first_line, go_to_second_of_march, open_free_game, open_quietly, pick, picked_up,
+  play_cards, second_line, spare_seed, text_of, try_from,
 }
 
 with test_tabs
@@ -153,4 +153,44 @@ test "a hint whose run finishes the following line too is shown whole" {
   tab.click("Hint (3)")
   expect text_of(tab, ".advice") == "Hint: 16 to Moe, 5 to Dot, 16 to Dot, 10 to Moe, then 14."
   expect tab.count(css(".order")) == 5 and text_of(tab, ".order:not(.left, .right)") == "5"
+}
+
+test "taking a hint puts a card back, but asking again while it shows changes nothing" {
+  tab = open_quietly()
+  pick(tab, "13")
+  tab.click("Hint (3)")
+  expect picked_up(tab) == "" and tab.is_visible("Hint (2)")
+  expect text_of(tab, ".advice") == "Hint: 4 to Moe, 17 to Dot, 13 to Dot, then 12."
+  pick(tab, "13")
+  tab.press("h")
+  expect picked_up(tab) == "13 ← 3" and tab.is_visible("Hint (2)")
+  expect text_of(tab, ".advice") == "13 isn't between 2 and 9. Play it and you'll trip!"
+}
+
+test "one hint follows the draws from the middle of a line to its end" {
+  tab = open_quietly()
+  play_cards(tab, "{first_line} 15>")
+  tab.click("Hint (3)")
+  expect text_of(tab, ".advice") == "Hint: play 3. That's as far as the safe run goes."
+  play_cards(tab, "3>")
+  expect text_of(tab, ".advice") == "Hint: 3 to Moe, then 13."
+  play_cards(tab, "3>")
+  expect text_of(tab, ".advice") == "Hint: 14 to Dot. That finishes the line."
+  expect tab.is_visible("Hint (2)")
+}
+
+test "a practice's hint marks nothing when no card fits, ends at Try again and costs nothing" {
+  tab = open_quietly()
+  play_cards(tab, "<17")
+  tab.click("Look back")
+  try_from(tab, 1)
+  tab.click("Hint (free)")
+  play_cards(tab, "<4")
+  expect text_of(tab, ".advice") == "Uh-oh. Nothing in your hand is between 9 and 12."
+  expect tab.count(css(".order")) == 0 and tab.is_disabled("Hint (free)")
+  for button in ["Take the tumble", "Try again"] { tab.click(button) }
+  expect text_of(tab, ".advice") == "Pick a card between 2 and 9."
+  expect tab.count(css(".order")) == 0 and tab.is_enabled("Hint (free)")
+  for button in ["Back to the game", "Next turn"] { tab.click(button) }
+  expect tab.is_enabled("Hint (3)")
 }

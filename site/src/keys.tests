@@ -1,5 +1,5 @@
 import test_tabs { BrowserTab, css, open_tab }
-import ./helpers { hand, hand_after_one_jump, open_free_game, opening_hand, text_of }
+import ./helpers { hand, hand_after_one_jump, open_free_game, opening_hand, picked_up, text_of }
 
 with test_tabs
 
@@ -40,7 +40,7 @@ test "each number picks the card in that position, and the left arrow gives it t
   tab = open_free_game(2)
   for position, card in ["8", "9", "10", "16", "17"] {
     tab.press("{position + 1}")
-    expect text_of(tab, ".hand [aria-pressed=true]") == card
+    expect picked_up(tab) == card
   }
 
   press_all(tab, "2 left")
@@ -52,7 +52,7 @@ test "a key that's held down acts once" {
   tab.key_down("2")
   tab.key_repeat("2")
   tab.key_up("2")
-  expect text_of(tab, ".hand [aria-pressed=true]") == "9"
+  expect picked_up(tab) == "9"
 }
 
 test "keys don't play the game while the book is open, or a question is waiting" {

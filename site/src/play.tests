@@ -1,5 +1,5 @@
 import test_tabs { css, open_tab }
-import ./helpers { hand, hand_after_one_jump, pick, play_cards }
+import ./helpers { hand, hand_after_one_jump, open_quietly, pick, picked_up, play_cards }
 
 with test_tabs
 
@@ -12,4 +12,11 @@ test "today's game and free play don't disturb each other, and a held card stays
   tab.click("New game")
   tab.click("Today's game")
   expect hand(tab) == hand_after_one_jump
+}
+
+test "pressing the tab of the game that's showing leaves a card picked up" {
+  tab = open_quietly()
+  pick(tab, "4")
+  tab.click("Today's game")
+  expect picked_up(tab) == "4"
 }

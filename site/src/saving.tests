@@ -71,6 +71,25 @@ test "the game can be played when what's saved is nonsense, or nothing can be sa
   expect tab.is_visible("Step out with 10")
 }
 
+test "text that can't be read is left alone until free play opens, and then a copy is kept" {
+  damaged = `{"free": 7`
+  tab = open_saved(damaged)
+  expect hand(tab) == opening_hand and tab.stored(:local, "progress") == damaged
+  tab.click("Free play")
+  number = shown_number(tab)
+  tab.reload()
+  expect shown_number(tab) == number and tab.stored(:local, "progress.unread") == damaged
+}
+
+test "a new browser that can't save says so when free play opens, before any move" {
+  notice = "Your changes couldn't be saved on this device."
+  tab = open_tab("/")
+  tab.set_storage_full(true)
+  expect not tab.is_visible(notice)
+  tab.click("Free play")
+  expect tab.is_visible(notice)
+}
+
 test "a browser that can't save keeps both games for as long as the page is open" {
   tab = open_tab("/")
   tab.set_storage_full(true)

@@ -2,8 +2,8 @@
 import test_tabs { css, open_tab, wait }
 import ./helpers {
   Played, hand, hand_after_one_jump, open_free_game, open_quietly, opening_hand, par_line, pick,
-  play_cards, play_until, practise_first_turn, shown_number, spare_seed, text_of, trip_three_times,
-  try_from,
+  picked_up, play_cards, play_until, practise_first_turn, shown_number, spare_seed, text_of,
+  trip_three_times, try_from,
 }
 import ./rules/fixtures { first_of_march }
 import ./rules/game_number { seed_of }
@@ -55,7 +55,7 @@ test "another tab can play on or deal again, without interrupting a look back or
   play_cards(other, "10>")
   wait(100ms)
   expect text_of(tab, ".scorecard dd") == "0 tripped | 1 in the pot | – | 0"
-  expect text_of(tab, ".hand [aria-pressed=true]") == "12"
+  expect picked_up(tab) == "12"
 
   tab.click("Look back at turn 1")
   for button in ["New game", "Deal again"] { other.click(button) }

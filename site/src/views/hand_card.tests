@@ -1,7 +1,7 @@
 import random
 import test_tabs { BrowserTab, css, open_blank_tab, open_tab }
 import ../helpers {
-  first_line, hand, hand_after_one_jump, opening_hand, play_cards, second_line, text_of,
+  first_line, hand, hand_after_one_jump, opening_hand, picked_up, play_cards, second_line, text_of,
 }
 
 with test_tabs
@@ -21,7 +21,7 @@ test "a swipe gives a card to the turner on that side, and a wobbly click only p
   expect text_of(tab, ".queue b") == "12 | 6 | 11 | 20 | 18 | 6"
   expect text_of(tab, ".advice") == "Pick a card between 12 and 20."
   drag_sideways(tab, "13, fits", 10.0)
-  expect text_of(tab, ".hand [aria-pressed=true]") == "13"
+  expect picked_up(tab) == "13"
 }
 
 test "swiping a card that doesn't fit gives a warning, and not a trip" {

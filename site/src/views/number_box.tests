@@ -1,8 +1,8 @@
 // Game numbers, from the button to the final screen.
 import test_tabs { BrowserTab, css, open_tab, wait }
 import ../helpers {
-  deal_number, follow_hint, hand, not_counted, open_free_game, open_new, opening_hand, play_cards,
-  play_safe, play_safe_turn, play_whole_game, shown_number, text_of, try_from,
+  deal_number, follow_hint, hand, not_counted, open_free_game, open_new, opening_hand, picked_up,
+  play_cards, play_safe, play_safe_turn, play_whole_game, shown_number, text_of, try_from,
 }
 import ../rules/fixtures { first_of_march }
 import ../rules/game_number { seed_of }
@@ -131,7 +131,7 @@ test "the game's keys do nothing while the box is open, wherever its focus is" {
   tab.press("2")
   expect ["Step out with 10", "Hint (3)"].all(button => tab.is_enabled(button))
   expect tab.is_enabled(css(".give.right"))
-  (screen, held) = (tab.screen(), text_of(tab, ".hand [aria-pressed=true]"))
+  (screen, held) = (tab.screen(), picked_up(tab))
   tab.click("Game 482913")
   match each("field", "button", "padding") {
     "button" => tab.focus("Cancel")
@@ -146,7 +146,7 @@ test "the game's keys do nothing while the box is open, wherever its focus is" {
 
   for key in ["1", "right", "s", "h"] { tab.press(key) }
   tab.click("Cancel")
-  expect tab.screen() == screen and text_of(tab, ".hand [aria-pressed=true]") == held
+  expect tab.screen() == screen and picked_up(tab) == held
 }
 
 test "today's game has no number, and typing the day's own doesn't deal its cards" {

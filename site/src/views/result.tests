@@ -86,6 +86,23 @@ test "the game's last screen adds the final score, but a practice after it doesn
   expect announced(tab) == ["Tripped! 17 isn't between 2 and 9."]
 }
 
+test "a game that ends by stepping out is ranked on the screen, and announced with its total" {
+  tab = open_quietly()
+  for (moves, pot) in [
+    ("{first_line} {second_line} 14> 6> 14> 8>", 78),
+    ("10> 13> 4> 2> <5 6> 8> <10", 36),
+    ("<13 <8 3> 2> 4> <9 <11 <12", 36),
+  ] {
+    if tab.is_visible("Next turn") { tab.click("Next turn") }
+    play_cards(tab, moves)
+    tab.click("Step out with {pot}")
+  }
+
+  expect text_of(tab, ".scorecard dd b") == "78 | 36 | 36 | 150"
+  expect text_of(tab, ".rank") == "Dot and Moe are impressed. That's your best so far."
+  expect announced(tab) == ["You scored 36! You stepped out after 8 beats. Final score: 150"]
+}
+
 // Plays a card or steps out, and so may end the turn.
 fn play_on(tab: BrowserTab, edit rng: Rng) {
   if tab.is_visible(css(".exit.gold")) { return tab.click(css(".exit")) }
