@@ -7,7 +7,7 @@ limits site
   // A view that played some moves ahead would turn hidden cards face up.
   only site/src/rules/ may use site/src/rules/queue.Queue.fed, site/src/rules/board.Board.after
   only site/src/rules/ may use site/src/rules/turn.Turn.jump, site/src/rules/game.Game.apply
-  only site/src/rules/ may use site/src/rules/game.replay
+  only site/src/rules/ may use site/src/rules/attempt.Attempt.apply, site/src/rules/game.replay
   only site/src/play may use site/src/rules/progress.SavedGame.game, site/src/rules/progress.Progress.take_step
 
   // So would one that dealt from the seed again, or compared a queue with its own guesses.

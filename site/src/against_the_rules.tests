@@ -71,8 +71,8 @@ fn expect_shown(tab: BrowserTab, game: Game) {
   expect tab.count(css(".pips .safe")) == safe_beats(turn.board)
   expect text_of(tab, ".pot") == "{turn.pot()}"
   expect tab.is_enabled("Hint ({game.hints_left})") == game.allows(:hint)
-  expect tab.count(css(".order")) == game.hint().moves.size
-  for order, move in game.hint().moves {
+  expect tab.count(css(".order")) == game.attempt().hint().moves.size
+  for order, move in game.attempt().hint().moves {
     expect text_of(tab, "#card-{move.slot} .order").contains("{order + 1}")
   }
 }

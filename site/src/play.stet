@@ -54,13 +54,14 @@ pub live game = @saved.game()
 pub live is_under_way = not @saved.steps.is_empty() and not @game.is_over()
 
 // What's on the table.
-pub live turn = if @practice is some(practice) { practice.turn } else { @game.turn() }
+live attempt = if @practice is some(practice) { practice.attempt } else { @game.attempt() }
+pub live turn = @attempt.turn
 pub live rhyme = if @practice is some(practice) { practice.rhyme } else { @game.rhyme() }
-pub live hint = if @practice is some(practice) { practice.hint() } else { @game.hint() }
+pub live hint = @attempt.hint()
 pub live safe_beats = lookahead.safe_beats(@turn.board)
 
 pub fn allows(step: Step) -> Bool {
-  if @practice is some(practice) { practice.allows(step) } else { @game.allows(step) }
+  if @practice is some(practice) { practice.attempt.allows(step) } else { @game.allows(step) }
 }
 
 fn today() -> time.Date { locale.local_date(Clock.now()) else time.date(Clock.now()) }

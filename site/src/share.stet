@@ -26,7 +26,7 @@ pub action copy_result() {
     "free play"
   }
 
-  rows = play.game.turns_so_far().map(row).join("\n")
+  rows = play.game.attempts_so_far().map(attempt => row(attempt.turn)).join("\n")
   if await Clipboard.write("Between Two Ropes, {which}\n{rows}\nTotal: {play.game.total()}") {
     toasts.show("Copied. Paste it to a friend!", kind: :success)
   } else {

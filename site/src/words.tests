@@ -49,8 +49,8 @@ test "a hint leaves a player in the middle of a line only after a warning" (seed
   while game.turn().can_jump() and safe_beats(game.turn().board) > 0 {
     var hinted = copy game
     hinted.apply(:hint)
-    (turn, run) = (hinted.turn(), hinted.hint().moves)
-    said = advice(turn, none, safe_beats(turn.board), hinted.hint())
+    (turn, run) = (hinted.turn(), hinted.attempt().hint().moves)
+    said = advice(turn, none, safe_beats(turn.board), hinted.attempt().hint())
 
     var followed = copy turn, could_have_left = false
     for move in run {

@@ -2,12 +2,12 @@
 // steps, which is all that has to be saved.
 import json { Json }
 import random
+import ./attempt { Attempt }
 import ./board { Move }
 import ./dealer
-import ./hint { Hint }
-import ./lookahead { is_safe_run, none_played, safe_beats }
+import ./lookahead { safe_beats }
 import ./rhymes { Rhyme }
-import ./turn { Turn, line_beats }
+import ./turn { Turn }
 
 pub const turns_in_game = 3
 pub const hints_in_game = 3
@@ -18,85 +18,76 @@ pub Step is Json
 
 pub type Game {
   // These are private, so that no other file can show the cards of a turn that's still to come.
-  turns: [Turn; turns_in_game],
+  attempts: [Attempt; turns_in_game],
   pub readonly rhymes: [Rhyme; turns_in_game],
   pub readonly current: TurnIndex = 0,
   pub readonly hints_left: Int = hints_in_game,
-  // A hint lasts until this turn's streak gets to here, which is the end of a line.
-  hinted_until: Int = 0,
 }
-  claim every index in 0..@current { @turns[index].is_over() }
+  claim every index in 0..@current { @attempts[index].turn.is_over() }
   // Every turn that's still to come is untouched.
-  claim every index in @current + 1..turns_in_game { is_fresh(@turns[index]) }
-  claim @hinted_until % line_beats == 0
-    and @hinted_until <= @turns[@current].jumps.size + line_beats
+  claim every index in @current + 1..turns_in_game { is_fresh(@attempts[index]) }
   claim 0 <= @hints_left <= 3
   // A hint that's been spent never comes back.
   claim every method { @hints_left <= old @hints_left }
 
-spec fn is_fresh(turn: Turn) -> Bool { turn.jumps.is_empty() and turn.stage == :skipping }
+spec fn is_fresh(attempt: Attempt) -> Bool {
+  attempt.turn.jumps.is_empty() and attempt.turn.stage == :skipping and not attempt.is_hinted()
+}
 
 pub fn Game.new(seed: Int) -> Game {
   claim result.current == 0
-  claim every turn in result.turns { is_fresh(turn) and safe_beats(turn.board) >= 4 }
+  claim every attempt in result.attempts {
+    is_fresh(attempt) and safe_beats(attempt.turn.board) >= 4
+  }
+
   claim every later: TurnIndex {
     every earlier in 0..later { result.rhymes[earlier] != result.rhymes[later] }
   }
 
-  claim result.hints_left == 3 and not result.is_hinted()
+  claim result.hints_left == 3 and not result.attempt().is_hinted()
 
   var rng = random.new(seed)
   rhymes = rng.sample(Rhyme.all, turns_in_game)
+  (first, second, third) = (dealer.deal(edit rng), dealer.deal(edit rng), dealer.deal(edit rng))
   Game {
-    turns: [dealer.deal(edit rng), dealer.deal(edit rng), dealer.deal(edit rng)],
+    attempts: [Attempt(first), Attempt(second), Attempt(third)],
     rhymes: [rhymes[0], rhymes[1], rhymes[2]],
   }
 }
 
-pub fn Game.turn(self) -> Turn { @turns[@current] }
+pub fn Game.attempt(self) -> read Attempt { @attempts[@current] }
+pub fn Game.turn(self) -> Turn { @attempt().turn }
 pub fn Game.rhyme(self) -> Rhyme { @rhymes[@current] }
 
-pub fn Game.turns_so_far(self) -> [Turn] {
-  claim result == @turns[..@current + 1]
+pub fn Game.attempts_so_far(self) -> [Attempt] {
+  claim result == @attempts[..@current + 1]
 
-  @turns[..@current + 1]
+  @attempts[..@current + 1]
 }
 
 pub fn Game.is_over(self) -> Bool {
-  claim result == every turn in @turns { turn.stage != :skipping }
+  claim result == every attempt in @attempts { attempt.turn.stage != :skipping }
 
   @current == turns_in_game - 1 and @turn().is_over()
 }
 
 pub fn Game.total(self) -> Int {
-  claim result == @turns.sum(turn => turn.score())
+  claim result == @attempts.sum(attempt => attempt.turn.score())
 
-  @turns[0].score() + @turns[1].score() + @turns[2].score()
-}
-
-pub fn Game.is_hinted(self) -> Bool { @turn().can_jump() and @turn().streak() < @hinted_until }
-
-// It has no moves unless a hint has been taken, and still lasts.
-pub fn Game.hint(self) -> Hint {
-  claim is_safe_run(@turn().board.sight(), result.moves, none_played, 0, 0)
-  claim result == if @is_hinted() { Hint.of(@turn()) } else { Hint {} }
-
-  if @is_hinted() { Hint.of(@turn()) } else { Hint {} }
+  @attempts[0].turn.score() + @attempts[1].turn.score() + @attempts[2].turn.score()
 }
 
 pub fn Game.allows(self, step: Step) -> Bool {
   // Saving trusts this answer, and would put a tripped turn's lines in the book if it were wrong.
-  spec playing = @turns[@current]
+  spec playing = @attempts[@current].turn
   claim if step == :step_out { result == playing.can_step_out() }
   claim if step is :jump(_) { result == playing.can_jump() }
   claim if step == :next_turn { result == (playing.stage != :skipping and @current < 2) }
 
   match step {
-    :jump(_) => @turn().can_jump()
-    :step_out => @turn().can_step_out()
     :next_turn => @turn().is_over() and not @is_over()
-    :hint =>
-      @hints_left > 0 and not @is_hinted() and @turn().can_jump() and safe_beats(@turn().board) > 0
+    :hint if @hints_left == 0 => false
+    else => @attempt().allows(step)
   }
 }
 
@@ -122,13 +113,15 @@ pub fn Game.apply(edit self, step: Step) {
 
   // A turn that's over can't be played again.
   claim every index: TurnIndex {
-    if before.turns[index].is_over() { identical(@turns[index], before.turns[index]) }
+    if before.attempts[index].turn.is_over() {
+      identical(@attempts[index].turn, before.attempts[index].turn)
+    }
   }
 
   // Only a jump or stepping out changes a turn, and then only the one that's being played.
   claim every index: TurnIndex {
     if index != before.current or step is :hint | :next_turn {
-      identical(@turns[index], before.turns[index])
+      identical(@attempts[index].turn, before.attempts[index].turn)
     }
   }
 
@@ -141,31 +134,21 @@ pub fn Game.apply(edit self, step: Step) {
   // one, and no other step changes how many are left.
   spec takes_hint = step == :hint
     and before.hints_left > 0
-    and not before.is_hinted()
+    and not before.attempt().is_hinted()
     and before.turn().can_jump()
     and safe_beats(before.turn().board) > 0
   claim @hints_left == before.hints_left - if takes_hint { 1 } else { 0 }
 
   // It then shows until the line or the turn ends, and at no other time.
-  claim @is_hinted()
+  claim @attempt().is_hinted()
     == (takes_hint
-      or (before.is_hinted()
+      or (before.attempt().is_hinted()
         and not @turn().is_over()
         and @turn().streak() / 4 == before.turn().streak() / 4))
 
   if not @allows(step) { return }
-  match step {
-    :jump(move) => @turns[@current].jump(move)
-    :step_out => @turns[@current].step_out()
-    :next_turn => {
-      @current += 1
-      @hinted_until = 0
-    }
-    :hint => {
-      @hints_left -= 1
-      @hinted_until = @turn().streak() + @turn().beats_to_line_end()
-    }
-  }
+  if step == :hint { @hints_left -= 1 }
+  if step == :next_turn { @current += 1 } else { @attempts[@current].apply(step) }
 }
 
 // Nobody is ever stuck in a game that isn't over.
@@ -180,10 +163,11 @@ pub proof fn hidden_cards_make_no_difference(one: Game, other: Game, step: Step)
   require one.turn().board.sight() == other.turn().board.sight()
   require one.turn().jumps == other.turn().jumps and one.turn().stage == other.turn().stage
   require one.current == other.current
-  require one.hints_left == other.hints_left and one.hinted_until == other.hinted_until
+  require one.hints_left == other.hints_left
+  require one.attempt().is_hinted() == other.attempt().is_hinted()
 
   claim safe_beats(one.turn().board) == safe_beats(other.turn().board)
-  claim one.hint() == other.hint()
+  claim one.attempt().hint() == other.attempt().hint()
   claim one.allows(step) == other.allows(step)
 }
 

@@ -31,10 +31,10 @@ test "a seed always deals the same cards" { expect replay(7, []) == Game(7) and 
 test "there are three hints in a game, and each lasts to the end of a line" {
   var game = Game(7)
   for left in reverse 0..3 {
-    expect not game.is_hinted()
+    expect not game.attempt().is_hinted()
     game.apply(:hint)
     game.apply(:hint)
-    expect game.is_hinted() and game.hints_left == left
+    expect game.attempt().is_hinted() and game.hints_left == left
     bank_first_line(edit game)
     game.apply(:next_turn)
   }

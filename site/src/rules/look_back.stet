@@ -17,13 +17,13 @@ pub type LookBack {
 // It takes a game, since a practice has no look back.
 pub fn LookBack.of(game: Game, index: TurnIndex) -> LookBack? {
   claim result
-    == if index <= game.current and game.turns_so_far()[index].stage != :skipping {
-      some(LookBack { index, rhyme: game.rhymes[index], turn: game.turns_so_far()[index] })
+    == if index <= game.current and game.attempts_so_far()[index].turn.stage != :skipping {
+      some(LookBack { index, rhyme: game.rhymes[index], turn: game.attempts_so_far()[index].turn })
     } else {
       none
     }
 
-  turn = try game.turns_so_far().get(index)
+  turn = (try game.attempts_so_far().get(index)).turn
   if not turn.is_over() { return none }
   LookBack { index, rhyme: game.rhymes[index], turn }
 }

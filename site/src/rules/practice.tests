@@ -16,7 +16,8 @@ test "a practice from any row goes as the real game would have from there" (seed
   for _ in 0..2 {
     var real = copy earlier[streak]
     while not real.turn().is_over() {
-      expect practice.turn == real.turn() and practice.hint() == real.hint()
+      expect practice.attempt.turn == real.turn()
+        and practice.attempt.hint() == real.attempt().hint()
       step = if real.hints_left > 0 and rng.chance(0.2) {
         Step.hint
       } else {
@@ -27,7 +28,7 @@ test "a practice from any row goes as the real game would have from there" (seed
       practice.apply(step)
     }
 
-    expect practice.turn == real.turn()
+    expect practice.attempt.turn == real.turn()
     practice.try_again()
   }
 }

@@ -9,7 +9,7 @@ pub view Scorecard() {
     for index in 0..turns_in_game {
       <div class.current={index == play.game.current and not play.game.turn().is_over()}>
         <dt>
-          if play.game.turns_so_far().get(index) is some(turn) and turn.is_over() {
+          if play.game.attempts_so_far().get(index) is some(attempt) and attempt.turn.is_over() {
             <button
               class="plain"
               aria-label="Look back at turn {index + 1}"
@@ -22,8 +22,8 @@ pub view Scorecard() {
             "Turn {index + 1}"
           }
         </dt>
-        if play.game.turns_so_far().get(index) is some(turn) {
-          <TurnScore turn={turn}/>
+        if play.game.attempts_so_far().get(index) is some(attempt) {
+          <TurnScore turn={attempt.turn}/>
         } else {
           <dd><b class="later">"–"</b></dd>
         }
