@@ -19,6 +19,9 @@ limits site
   only site/src/rules/look_back may use site/src/rules/turn.Turn.turned_up_stock
   only site/src/rules/par may use site/src/rules/sketch.might_survive
 
+  // No step can go round the check, the sound and the held card in play.stet.
+  only site/src/play may use site/src/review.practise_step
+
   // No sound can go round the switch in sound.stet, or round the tests that listen.
   only site/src/speaker may use browser.Media
   only site/src/sound may use site/src/speaker.Speaker.play

@@ -5,6 +5,7 @@ import widgets/toasts
 import ./fingers
 import ./keys
 import ./play
+import ./review
 import ./speaker { BrowserSpeaker, Speaker }
 import ./views/controls { Controls }
 import ./views/look_back { LookBackDialog }
@@ -23,11 +24,11 @@ with Speaker = BrowserSpeaker {}
 view Page() {
   <div class="page light" on.keydown={keys.press(event)} on.mount={fingers.watch()}>
     <TopBar/>
-    if play.practice is not none { <PracticeBar/> }
+    if review.practice is not none { <PracticeBar/> }
     <tabs.Panel id="mode">
       <main>
         <Scorecard/>
-        if play.practice is none {
+        if review.practice is none {
           <Yard key={(play.saved.seed, play.game.current)}/>
         } else {
           <Yard/>
@@ -35,7 +36,7 @@ view Page() {
         <RhymeSheet/>
       </main>
     </tabs.Panel>
-    if play.look_back is some(look_back) { <LookBackDialog look_back={look_back}/> }
+    if review.look_back is some(look_back) { <LookBackDialog look_back={look_back}/> }
     <dialog.ConfirmDialog/>
     <toasts.ToastList/>
   </div>

@@ -1,6 +1,7 @@
 // Playing by keyboard.
 import widgets/shortcuts { Command }
 import ./play
+import ./review
 import ./rules/board { Side }
 
 // A card is picked by its position from the left, as the hand is shown.
@@ -21,7 +22,7 @@ const commands: List<Command<Action>> = [
 var listener = shortcuts.Listener()
 
 pub fn press(event: KeyEvent) {
-  if event.repeat or play.look_back is not none { return }
+  if event.repeat or review.look_back is not none { return }
   action = @listener.press(event, commands) else return
   match action {
     :pick(position) => {

@@ -3,14 +3,13 @@ import json { Json }
 import locale
 import storage
 import time
+import ./held_card
+import ./review
 import ./rules/board { Move, Side, Slot }
-import ./rules/game { Step, TurnIndex }
+import ./rules/game { Step }
 import ./rules/game_number { GameNumber, highest_number, seed_of }
-import ./rules/look_back { LookBack }
 import ./rules/lookahead
-import ./rules/practice { Practice }
 import ./rules/progress { Choice, Origin, Progress, SavedGame }
-import ./rules/turn { Streak }
 import ./sound
 
 pub type Mode = daily | free
@@ -19,22 +18,13 @@ Mode is Json
 var first_free_seed = seed_of(random_number())
 var opened_on = today()
 
-// The card that's been picked up, and is waiting for a side.
-pub var chosen: Slot? = none
-
-// The finished turn that's being looked back over.
-pub var look_back: LookBack? = none
-
-// While there's a practice, it's on the table in place of the game's turn.
-pub var practice: Practice? = none
-
 // Whether the day's game would have given way to the next, but for a look back or a practice.
 var is_new_day_waiting = false
 
 live kept = storage.slot(
   "progress",
   Progress(@first_free_seed),
-  on.outside_change: if @practice is none { @chosen = none },
+  on.outside_change: if review.practice is none { held_card.put_back() },
 )
 
 // Each tab has its own mode, so a new visit starts with today's game.
@@ -54,14 +44,14 @@ pub live game = @saved.game()
 pub live is_under_way = not @saved.steps.is_empty() and not @game.is_over()
 
 // What's on the table.
-live attempt = if @practice is some(practice) { practice.attempt } else { @game.attempt() }
+live attempt = if review.practice is some(practice) { practice.attempt } else { @game.attempt() }
 pub live turn = @attempt.turn
-pub live rhyme = if @practice is some(practice) { practice.rhyme } else { @game.rhyme() }
+pub live rhyme = if review.practice is some(practice) { practice.rhyme } else { @game.rhyme() }
 pub live hint = @attempt.hint()
 pub live safe_beats = lookahead.safe_beats(@turn.board)
 
 pub fn allows(step: Step) -> Bool {
-  if @practice is some(practice) { practice.attempt.allows(step) } else { @game.allows(step) }
+  if review.practice is some(practice) { practice.attempt.allows(step) } else { @game.allows(step) }
 }
 
 fn today() -> time.Date { locale.local_date(Clock.now()) else time.date(Clock.now()) }
@@ -91,19 +81,25 @@ task follow_the_date {
   }
 }
 
+task give_way_after_a_review {
+  run while @is_new_day_waiting and not review.is_open
+
+  catch_up_with_date()
+}
+
 pub fn catch_up_with_date() {
   is_due = @mode == :daily and not @is_under_way and @day != today()
-  @is_new_day_waiting = is_due and (@look_back is not none or @practice is not none)
+  @is_new_day_waiting = is_due and review.is_open
   if is_due and not @is_new_day_waiting {
     @kept_day.set(today())
-    @chosen = none
+    held_card.put_back()
   }
 }
 
 pub fn switch_to(mode: Mode) {
   @kept_mode.set(mode)
-  @practice = none
-  @chosen = none
+  review.end_practice()
+  held_card.put_back()
   catch_up_with_date()
 }
 
@@ -126,14 +122,14 @@ pub fn go_on_to_free_play() {
 
 fn take_step(step: Step) {
   if not allows(step) { return }
-  if edit @practice is some(practice) { practice.apply(step) } else { save_step(step) }
-  @chosen = none
+  if review.practice is none { save_step(step) } else { review.practise_step(step) }
+  held_card.put_back()
   if step != :hint { sound.announce(@turn) }
 }
 
 fn save_step(step: Step) {
   // No step of a practice reaches a real game.
-  proved require @practice is none
+  proved require review.practice is none
 
   (which, seen) = (@choice, @saved)
   @kept.change(it => it.take_step(which, seen, step))
@@ -141,18 +137,17 @@ fn save_step(step: Step) {
 
 // Choosing the same card again puts it back.
 pub fn choose(slot: Slot) {
-  if @turn.can_jump() {
-    @chosen = if @chosen == slot { none } else { slot }
-  }
+  if not @turn.can_jump() { return }
+  if held_card.slot == slot { held_card.put_back() } else { held_card.pick_up(slot) }
 }
 
 pub fn give_chosen(side: Side) {
-  if @chosen is some(slot) { take_step(:jump(Move { slot, side })) }
+  if held_card.slot is some(slot) { take_step(:jump(Move { slot, side })) }
 }
 
 // A card that doesn't fit is only picked up, so that a slip of the thumb can't lose the pot.
 pub fn swipe(slot: Slot, side: Side) {
-  @chosen = slot
+  held_card.pick_up(slot)
   if @turn.board.fits(slot) { give_chosen(side) }
 }
 
@@ -163,28 +158,4 @@ pub fn next_turn() { take_step(:next_turn) }
 // A card has to be played even if none fits, and then it makes no difference which.
 pub fn tumble() {
   if @safe_beats == 0 { take_step(:jump(Move { slot: 0, side: :left })) }
-}
-
-pub fn open_look_back(index: TurnIndex) { @look_back = LookBack.of(@game, index) }
-
-pub fn close_look_back() {
-  @look_back = none
-  if @is_new_day_waiting { catch_up_with_date() }
-}
-
-pub fn practise_from(streak: Streak) {
-  finished = @look_back.take() else return
-  @practice = Practice(finished, streak)
-  @chosen = none
-  Window.focus("hand")
-}
-
-pub fn try_again() {
-  if edit @practice is some(practice) { practice.try_again() }
-  Window.focus("hand")
-}
-
-pub fn end_practice() {
-  if @practice.take() is not none { @chosen = none }
-  if @is_new_day_waiting { catch_up_with_date() }
 }

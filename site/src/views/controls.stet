@@ -1,6 +1,8 @@
 // The player's hand, and the buttons that go with it.
 import icons { Icon }
+import ../held_card
 import ../play
+import ../review
 import ../rules/board { Side }
 import ../words
 import ./hand_card { HandCard }
@@ -8,7 +10,7 @@ import ./hand_card { HandCard }
 pub view Controls() {
   <div class="controls">
     <p class="advice" role="status">
-      {words.advice(play.turn, play.chosen, play.safe_beats, play.hint)}
+      {words.advice(play.turn, held_card.slot, play.safe_beats, play.hint)}
     </p>
     <GiveButton side={:left}/>
     <div id="hand" class="hand" role="group" aria-label="Your hand" tabindex="-1">
@@ -21,7 +23,7 @@ pub view Controls() {
       <ExitButton/>
       <button class="chunky" disabled={not play.allows(:hint)} on.click={play.ask_for_hint()}>
         <Icon name={icons.lightbulb}/>
-        if play.practice is none { "Hint ({play.game.hints_left})" } else { "Hint (free)" }
+        if review.practice is none { "Hint ({play.game.hints_left})" } else { "Hint (free)" }
       </button>
     </div>
   </div>
@@ -30,7 +32,7 @@ pub view Controls() {
 view GiveButton(side: Side) {
   <button
     class="chunky give {side.name}"
-    disabled={play.chosen is none}
+    disabled={held_card.slot is none}
     on.click={play.give_chosen(side)}
   >
     <span class="label">

@@ -1,5 +1,6 @@
 // A card in the hand. A click picks it up, and a swipe gives it straight to a turner.
 import ../fingers
+import ../held_card
 import ../play
 import ../rules/board { Side, Slot }
 
@@ -60,7 +61,7 @@ pub view HandCard(slot: Slot) {
     class.to-right={@heading == Side.right}
     style.--drag="{@drag?.offset else 0.0}px"
     aria-label={if @fits { "{@card}, fits" } else { "{@card}, doesn't fit" }}
-    aria-pressed={play.chosen == slot}
+    aria-pressed={held_card.slot == slot}
     disabled={not play.turn.can_jump()}
     on.pointerdown={grab(event)}
     on.pointermove={follow(event)}

@@ -5,7 +5,7 @@ import worker
 import extra/data_table
 import widgets/dialog
 import ../fast_par
-import ../play
+import ../review
 import ../rules/card { is_between }
 import ../rules/look_back { LookBack }
 import ../rules/par { Par }
@@ -13,10 +13,10 @@ import ../rules/verdict { Row }
 import ../words
 
 pub view LookBackDialog(look_back: LookBack) {
-  <dialog.Dialog class="look-back light" aria-label="Look back" on.close={play.close_look_back()}>
+  <dialog.Dialog class="look-back light" aria-label="Look back" on.close={review.close_look_back()}>
     <header>
       <h2 tabindex="-1" autofocus>"Turn {look_back.index + 1}: {look_back.rhyme.title}"</h2>
-      <button class="ghost icon" aria-label="Close" on.click={play.close_look_back()}>
+      <button class="ghost icon" aria-label="Close" on.click={review.close_look_back()}>
         <Icon name={icons.x}/>
       </button>
     </header>
@@ -97,7 +97,7 @@ view Cell(row: Row, field: Str) {
       }
     </p>
     "safe" => <b>"{row.safe_beats}"</b>
-    "actions" => <button class="small try" on.click={play.practise_from(row.streak)}>
+    "actions" => <button class="small try" on.click={review.practise_from(row.streak)}>
       "Try from here"
     </button>
     else => {

@@ -1,11 +1,12 @@
 // What takes the hand's place when a turn is over.
 import ../play
+import ../review
 import ../share
 import ../words
 
 pub view TurnResult() {
   <div class="result">
-    if play.practice is not none {
+    if review.practice is not none {
       <PracticeResult/>
     } else if play.game.is_over() {
       <GameResult/>
@@ -39,7 +40,7 @@ pub view Announcement() {
 
 fn ending() -> Text {
   detail = words.turn_detail(play.turn)
-  if play.practice is not none { return "{words.practice_headline(play.turn)} {detail}" }
+  if review.practice is not none { return "{words.practice_headline(play.turn)} {detail}" }
   said = "{words.turn_headline(play.turn)} {detail}"
   if play.game.is_over() { "{said} {words.final_score(play.game.total())}" } else { said }
 }
@@ -47,7 +48,7 @@ fn ending() -> Text {
 view PracticeResult() {
   <h2 class.tripped={play.turn.stage is :tripped(_)}>{words.practice_headline(play.turn)}</h2>
   <p class="detail">{words.turn_detail(play.turn)}</p>
-  <button class="chunky gold" autofocus on.click={play.try_again()}>"Try again"</button>
+  <button class="chunky gold" autofocus on.click={review.try_again()}>"Try again"</button>
 }
 
 view GameResult() {
@@ -78,5 +79,7 @@ view GameResult() {
 }
 
 view LookBackButton() {
-  <button class="chunky" on.click={play.open_look_back(play.game.current)}>"Look back"</button>
+  <button class="chunky" on.click={review.open_look_back(play.game, play.game.current)}>
+    "Look back"
+  </button>
 }

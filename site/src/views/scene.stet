@@ -1,5 +1,6 @@
 // The playground. It's also a chart, in which each rope is drawn as high as its number.
 import viewport
+import ../held_card
 import ../play
 import ../rules/board { Side }
 import ../rules/card { Card }
@@ -69,7 +70,7 @@ view Ropes() {
   live board = play.turn.board
   live tried = match play.turn.stage {
     :tripped(blamed) => blamed
-    else => play.chosen.map(slot => @board.hand[slot])
+    else => held_card.slot.map(slot => @board.hand[slot])
   }
 
   // The two classes have the same animation, so changing between them plays it on every beat.

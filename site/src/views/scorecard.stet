@@ -1,6 +1,7 @@
 // What each turn has scored, and what's at stake in this one.
 import icons { Icon }
 import ../play
+import ../review
 import ../rules/game { turns_in_game }
 import ../rules/turn { Turn }
 
@@ -14,7 +15,7 @@ pub view Scorecard() {
               class="plain"
               aria-label="Look back at turn {index + 1}"
               title="Look back"
-              on.click={play.open_look_back(index)}
+              on.click={review.open_look_back(play.game, index)}
             >
               "Turn {index + 1}"<Icon name={icons.history}/>
             </button>

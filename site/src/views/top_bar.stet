@@ -4,6 +4,7 @@ import icons { Icon }
 import widgets/dialog
 import widgets/tabs
 import ../play { Mode }
+import ../review
 import ../rules/game_number { GameNumber }
 import ../sound
 import ./help { Help }
@@ -33,7 +34,7 @@ action ask_for_new_game(picked: GameNumber?) {
 }
 
 fn show_real_game() {
-  play.end_practice()
+  review.end_practice()
   play.catch_up_with_date()
 }
 
@@ -72,14 +73,14 @@ pub view TopBar() {
           <button
             class="ghost pick"
             aria-haspopup="dialog"
-            disabled={play.practice is not none}
+            disabled={review.practice is not none}
             on.click={@is_box_open = true}
           >
             if play.saved.number() is some(number) { "Game {number}" } else { "Pick a game" }
           </button>
           <button
             class="ghost"
-            disabled={play.practice is not none}
+            disabled={review.practice is not none}
             on.click={ask_for_new_game(none)}
           >
             <Icon name={icons.shuffle}/>"New game"
