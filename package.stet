@@ -8,7 +8,7 @@ limits site
   only site/src/rules/ may use site/src/rules/queue.Queue.fed, site/src/rules/board.Board.after
   only site/src/rules/ may use site/src/rules/turn.Turn.jump, site/src/rules/game.Game.apply
   only site/src/rules/ may use site/src/rules/attempt.Attempt.apply, site/src/rules/game.replay
-  only site/src/play may use site/src/rules/progress.SavedGame.game, site/src/rules/progress.Progress.take_step
+  only site/src/saving may use site/src/rules/progress.SavedGame.game, site/src/rules/progress.Progress.take_step
 
   // So would one that dealt from the seed again, or compared a queue with its own guesses.
   only site/src/rules/ may use site/src/rules/game.Game.new, site/src/rules/dealer.deal
@@ -19,8 +19,10 @@ limits site
   only site/src/rules/look_back may use site/src/rules/turn.Turn.turned_up_stock
   only site/src/rules/par may use site/src/rules/sketch.might_survive
 
-  // No step can go round the check, the sound and the held card in play.stet.
-  only site/src/play may use site/src/review.practise_step
+  // These leave it to their caller to put the held card back, end a practice or play a sound.
+  only site/src/play may use site/src/review.practise_step, site/src/saving.save_step
+  only site/src/play may use site/src/saving.set_mode
+  only site/src/free_play may use site/src/saving.start_free_game
 
   // No sound can go round the switch in sound.stet, or round the tests that listen.
   only site/src/speaker may use browser.Media

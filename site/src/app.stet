@@ -6,6 +6,7 @@ import ./fingers
 import ./keys
 import ./play
 import ./review
+import ./saving
 import ./speaker { BrowserSpeaker, Speaker }
 import ./views/controls { Controls }
 import ./views/look_back { LookBackDialog }
@@ -29,7 +30,7 @@ view Page() {
       <main>
         <Scorecard/>
         if review.practice is none {
-          <Yard key={(play.saved.seed, play.game.current)}/>
+          <Yard key={(saving.saved.seed, saving.game.current)}/>
         } else {
           <Yard/>
         }

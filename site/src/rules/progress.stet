@@ -62,7 +62,7 @@ pub fn Progress.lines_learned(self, rhyme: Rhyme) -> Int { @learned.get(rhyme) e
 
 // `seen` is the free game that the player chose to leave. If another tab has played on or dealt
 // since, that game stays.
-pub fn Progress.deal_free_game(edit self, seen: SavedGame, number: GameNumber, origin: Origin) {
+pub fn Progress.start_free_game(edit self, seen: SavedGame, number: GameNumber, origin: Origin) {
   claim if old @free == seen {
     identical(self, Progress {
       ..old self,

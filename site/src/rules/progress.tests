@@ -55,7 +55,7 @@ fn play_safe(edit progress: Progress, choice: Choice) {
 test "a picked game fills the book, but only a dealt one sets a best" (number: GameNumber) {
   var progress = Progress(seed_of(number))
   origin = each(Origin.all)
-  progress.deal_free_game(progress.saved(:free), number, origin)
+  progress.start_free_game(progress.saved(:free), number, origin)
   play_safe(edit progress, :free)
   expect progress.saved(:free).game().total() == 30
   expect progress.best == if origin == :picked { 0 } else { 30 }
@@ -64,7 +64,7 @@ test "a picked game fills the book, but only a dealt one sets a best" (number: G
 
 test "the day's game counts while the free game is a picked one" {
   var progress = Progress(1)
-  progress.deal_free_game(progress.saved(:free), 4821, :picked)
+  progress.start_free_game(progress.saved(:free), 4821, :picked)
   play_safe(edit progress, :daily(first_of_march))
   expect progress.best == 30
 }
@@ -72,7 +72,7 @@ test "the day's game counts while the free game is a picked one" {
 test "a tab that still takes a picked game for the one it was dealt can't make it count" {
   var progress = Progress(seed_of(4821))
   behind = progress.saved(:free)
-  progress.deal_free_game(behind, 4821, :picked)
+  progress.start_free_game(behind, 4821, :picked)
   progress.take_step(:free, behind, any_jump)
   expect progress.saved(:free) == SavedGame { seed: seed_of(4821), origin: :picked }
 }

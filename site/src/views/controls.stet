@@ -4,6 +4,7 @@ import ../held_card
 import ../play
 import ../review
 import ../rules/board { Side }
+import ../saving
 import ../words
 import ./hand_card { HandCard }
 
@@ -23,7 +24,7 @@ pub view Controls() {
       <ExitButton/>
       <button class="chunky" disabled={not play.allows(:hint)} on.click={play.ask_for_hint()}>
         <Icon name={icons.lightbulb}/>
-        if review.practice is none { "Hint ({play.game.hints_left})" } else { "Hint (free)" }
+        if review.practice is none { "Hint ({saving.game.hints_left})" } else { "Hint (free)" }
       </button>
     </div>
   </div>

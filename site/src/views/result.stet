@@ -1,6 +1,8 @@
 // What takes the hand's place when a turn is over.
+import ../free_play
 import ../play
 import ../review
+import ../saving
 import ../share
 import ../words
 
@@ -8,7 +10,7 @@ pub view TurnResult() {
   <div class="result">
     if review.practice is not none {
       <PracticeResult/>
-    } else if play.game.is_over() {
+    } else if saving.game.is_over() {
       <GameResult/>
     } else {
       <h2 class.tripped={play.turn.stage is :tripped(_)}>{words.turn_headline(play.turn)}</h2>
@@ -42,7 +44,7 @@ fn ending() -> Text {
   detail = words.turn_detail(play.turn)
   if review.practice is not none { return "{words.practice_headline(play.turn)} {detail}" }
   said = "{words.turn_headline(play.turn)} {detail}"
-  if play.game.is_over() { "{said} {words.final_score(play.game.total())}" } else { said }
+  if saving.game.is_over() { "{said} {words.final_score(saving.game.total())}" } else { said }
 }
 
 view PracticeResult() {
@@ -52,34 +54,34 @@ view PracticeResult() {
 }
 
 view GameResult() {
-  live total = play.game.total()
-  live about_best = if play.saved.origin == :picked {
+  live total = saving.game.total()
+  live about_best = if saving.saved.origin == :picked {
     "A game picked by number doesn't count toward your best."
   } else {
-    words.against_best(@total, play.progress.best)
+    words.against_best(@total, saving.progress.best)
   }
 
   <p class="detail">"{words.turn_headline(play.turn)} {words.turn_detail(play.turn)}"</p>
   <h2>{words.final_score(@total)}</h2>
   <p class="rank">"{words.rank(@total)} {@about_best}"</p>
   <div class="buttons">
-    if play.mode == :daily {
-      <button class="chunky gold" autofocus on.click={play.go_on_to_free_play()}>
+    if saving.mode == :daily {
+      <button class="chunky gold" autofocus on.click={free_play.resume_or_deal()}>
         "Keep skipping"
       </button>
     } else {
-      <button class="chunky gold" autofocus on.click={play.deal_free_game(play.saved)}>
+      <button class="chunky gold" autofocus on.click={free_play.deal(saving.saved)}>
         "Play again"
       </button>
     }
     <LookBackButton/>
     <button class="chunky" on.click={share.copy_result()}>"Copy result"</button>
   </div>
-  if play.mode == :daily { <p class="detail">"There's a new game every day."</p> }
+  if saving.mode == :daily { <p class="detail">"There's a new game every day."</p> }
 }
 
 view LookBackButton() {
-  <button class="chunky" on.click={review.open_look_back(play.game, play.game.current)}>
+  <button class="chunky" on.click={review.open_look_back(saving.game, saving.game.current)}>
     "Look back"
   </button>
 }

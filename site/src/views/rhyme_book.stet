@@ -1,12 +1,12 @@
 // The lines of each rhyme that the player has ever stepped out with.
 import icons { Icon }
 import widgets/dialog
-import ../play
 import ../rules/rhymes { Rhyme }
 import ../rules/turn { rhyme_lines }
+import ../saving
 
 pub view RhymeBook(on.close) {
-  live finished = Rhyme.all.count(rhyme => play.progress.lines_learned(rhyme) == rhyme_lines)
+  live finished = Rhyme.all.count(rhyme => saving.progress.lines_learned(rhyme) == rhyme_lines)
 
   <dialog.Dialog class="book light" aria-label="Rhyme book" on.close={on.close()}>
     <header>
@@ -25,7 +25,7 @@ pub view RhymeBook(on.close) {
 }
 
 view Entry(rhyme: Rhyme) {
-  live learned = play.progress.lines_learned(rhyme)
+  live learned = saving.progress.lines_learned(rhyme)
 
   <article class.finished={@learned == rhyme_lines}>
     <h3>{rhyme.title}</h3>

@@ -1,21 +1,21 @@
 // What each turn has scored, and what's at stake in this one.
 import icons { Icon }
-import ../play
 import ../review
 import ../rules/game { turns_in_game }
 import ../rules/turn { Turn }
+import ../saving
 
 pub view Scorecard() {
   <dl class="scorecard" aria-label="Scores">
     for index in 0..turns_in_game {
-      <div class.current={index == play.game.current and not play.game.turn().is_over()}>
+      <div class.current={index == saving.game.current and not saving.game.turn().is_over()}>
         <dt>
-          if play.game.attempts_so_far().get(index) is some(attempt) and attempt.turn.is_over() {
+          if saving.game.attempts_so_far().get(index) is some(attempt) and attempt.turn.is_over() {
             <button
               class="plain"
               aria-label="Look back at turn {index + 1}"
               title="Look back"
-              on.click={review.open_look_back(play.game, index)}
+              on.click={review.open_look_back(saving.game, index)}
             >
               "Turn {index + 1}"<Icon name={icons.history}/>
             </button>
@@ -23,7 +23,7 @@ pub view Scorecard() {
             "Turn {index + 1}"
           }
         </dt>
-        if play.game.attempts_so_far().get(index) is some(attempt) {
+        if saving.game.attempts_so_far().get(index) is some(attempt) {
           <TurnScore turn={attempt.turn}/>
         } else {
           <dd><b class="later">"–"</b></dd>
@@ -33,8 +33,8 @@ pub view Scorecard() {
     <div class="total">
       <dt>"Total"</dt>
       <dd>
-        <b>"{play.game.total()}"</b>
-        if play.progress.best > 0 { <small>" best {play.progress.best}"</small> }
+        <b>"{saving.game.total()}"</b>
+        if saving.progress.best > 0 { <small>" best {saving.progress.best}"</small> }
       </dd>
     </div>
   </dl>

@@ -3,9 +3,11 @@ import browser
 import icons { Icon }
 import widgets/dialog
 import widgets/tabs
-import ../play { Mode }
+import ../free_play
+import ../play
 import ../review
 import ../rules/game_number { GameNumber }
+import ../saving { Mode }
 import ../sound
 import ./help { Help }
 import ./number_box { NumberBox }
@@ -15,8 +17,8 @@ import ./rhyme_book { RhymeBook }
 action ask_for_new_game(picked: GameNumber?) {
   skip if running
 
-  asked_about = play.saved
-  if play.is_under_way {
+  asked_about = saving.saved
+  if saving.is_under_way {
     is_sure = await dialog.confirm(
       "Give up this game?",
       detail: "Its score won't count toward your best.",
@@ -27,15 +29,10 @@ action ask_for_new_game(picked: GameNumber?) {
   }
 
   if picked is some(number) {
-    play.pick_free_game(asked_about, number)
+    free_play.pick_by_number(asked_about, number)
   } else {
-    play.deal_free_game(asked_about)
+    free_play.deal(asked_about)
   }
-}
-
-fn show_real_game() {
-  review.end_practice()
-  play.catch_up_with_date()
 }
 
 pub view TopBar() {
@@ -54,21 +51,21 @@ pub view TopBar() {
       "Between Two Ropes"
     </h1>
     <div class="modes">
-      // The selected tab's game may be yesterday's, or behind a practice. Pressing it sends no
-      // on.select, and its click doesn't bubble to an on.click, so this catches it on its way down.
+      // Pressing the selected tab sends no on.select, and its click doesn't bubble to an on.click,
+      // so this catches it on its way down.
       <tabs.Tabs
         id="mode"
         aria-label="Game"
         items={Mode.all}
-        selected={play.mode}
+        selected={saving.mode}
         on.select={play.switch_to(value)}
-        on.mount={element.on_click(_ => show_real_game(), capture: true)}
+        on.mount={element.on_click(_ => play.show_real_game(), capture: true)}
       >
         view label(mode) {
           if mode == :daily { "Today's game" } else { "Free play" }
         }
       </tabs.Tabs>
-      if play.mode == :free {
+      if saving.mode == :free {
         <div class="deals">
           <button
             class="ghost pick"
@@ -76,7 +73,7 @@ pub view TopBar() {
             disabled={review.practice is not none}
             on.click={@is_box_open = true}
           >
-            if play.saved.number() is some(number) { "Game {number}" } else { "Pick a game" }
+            if saving.saved.number() is some(number) { "Game {number}" } else { "Pick a game" }
           </button>
           <button
             class="ghost"
