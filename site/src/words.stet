@@ -1,6 +1,7 @@
 // What the page says about the state of play.
 import ./rules/board { Board, Move, Side, Slot }
 import ./rules/hint { Hint }
+import ./rules/progress { Origin }
 import ./rules/rhymes { Rhyme }
 import ./rules/turn { Jump, Turn, line_beats, pot_after, rhyme_beats }
 import ./rules/verdict { Deed, Verdict }
@@ -95,16 +96,33 @@ pub fn chant(rhyme: Rhyme, beat: Int) -> Text {
   rhyme.lines()[beat / line_beats][beat % line_beats]
 }
 
-pub fn turn_headline(turn: Turn) -> Text {
-  if turn.stage is :tripped(_) { "Tripped!" } else { "You scored {turn.score()}!" }
+// What has ended with a turn: just that turn, a practice of it, or the whole game.
+pub type Ending = turn | practice | game(total: Int)
+
+// A turn's result, which the screen shows and a screen reader is told.
+pub data Report { headline: Text, detail: Text, final_score: Text? }
+
+pub fn Report.of(turn: Turn, ending: Ending) -> Report {
+  Report {
+    headline: headline(turn, ending),
+    detail: turn_detail(turn),
+    final_score: if ending is :game(total) { "Final score: {total}" } else { none },
+  }
 }
 
-pub fn practice_headline(turn: Turn) -> Text {
-  if turn.stage is :tripped(_) { return turn_headline(turn) }
-  "In practice you'd have scored {turn.score()}."
+pub fn Report.about_turn(self) -> Text { "{@headline} {@detail}" }
+
+pub fn Report.spoken(self) -> Text {
+  if @final_score is some(score) { "{@about_turn()} {score}" } else { @about_turn() }
 }
 
-pub fn turn_detail(turn: Turn) -> Text {
+fn headline(turn: Turn, ending: Ending) -> Text {
+  if turn.stage is :tripped(_) { return "Tripped!" }
+  if ending == :practice { return "In practice you'd have scored {turn.score()}." }
+  "You scored {turn.score()}!"
+}
+
+fn turn_detail(turn: Turn) -> Text {
   if turn.stage is :tripped(blamed) {
     loss = if turn.pot() > 0 { " There goes your pot of {turn.pot()}." } else { "" }
     card = blamed else return "Nothing in your hand was {gap(turn.board)}.{loss}"
@@ -122,12 +140,13 @@ pub proof fn hidden_cards_change_no_words(
   chosen: Slot?,
   safe_beats: Int,
   hint: Hint,
+  ending: Ending,
 ) {
   require one.board.sight() == other.board.sight()
   require one.jumps == other.jumps and one.stage == other.stage
 
   claim advice(one, chosen, safe_beats, hint) == advice(other, chosen, safe_beats, hint)
-  claim turn_detail(one) == turn_detail(other)
+  claim Report.of(one, ending) == Report.of(other, ending)
 }
 
 pub fn jump(jump: Jump) -> Text { "{jump.card} to {turner_name(jump.side)}" }
@@ -151,8 +170,6 @@ pub fn verdict(verdict: Verdict) -> Text {
   }
 }
 
-pub fn final_score(total: Int) -> Text { "Final score: {total}" }
-
 pub table rank(total: Int) -> Str {
   0         => "Scraped knees all round."
   1..=59    => "You're finding your feet."
@@ -162,8 +179,12 @@ pub table rank(total: Int) -> Str {
   else      => "A playground legend!"
 }
 
-pub fn against_best(total: Int, best: Int) -> Text {
-  if best == 0 {
+pub const picked_games_rule = "A game picked by number doesn't count toward your best."
+
+pub fn against_best(total: Int, best: Int, origin: Origin) -> Text {
+  if origin == :picked {
+    picked_games_rule
+  } else if best == 0 {
     ""
   } else if total >= best {
     "That's your best so far."

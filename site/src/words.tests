@@ -37,10 +37,11 @@ test "a trip blames the hand and not a card, if none fitted" {
 }
 
 test against_best {
-  0, 0   => ""
-  0, 10  => "Your best is 10."
-  45, 46 => "Your best is 46."
-  46, 46 => "That's your best so far."
+  0, 0, :dealt   => ""
+  0, 10, :dealt  => "Your best is 10."
+  45, 46, :dealt => "Your best is 46."
+  46, 46, :dealt => "That's your best so far."
+  46, 0, :picked => "A game picked by number doesn't count toward your best."
 }
 
 // This plays each hint's run to see where it really ends.

@@ -1,6 +1,7 @@
 // The rules, for the player.
 import widgets/dialog
 import ../keys { KeyList }
+import ../words
 
 pub view Help(on.close) {
   <dialog.Dialog class="help light" aria-label="How to play" on.close={on.close()}>
@@ -33,7 +34,7 @@ pub view Help(on.close) {
       </li>
       <li>
         <b>"Play a friend's game. "</b>
-        "Each new free game has a number. In free play, press its button and type a friend's number to get the same cards. A game picked by number doesn't count toward your best."
+        "Each new free game has a number. In free play, press its button and type a friend's number to get the same cards. {words.picked_games_rule}"
       </li>
     </ol>
     <details class="wide-only">

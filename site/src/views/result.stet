@@ -4,21 +4,31 @@ import ../play
 import ../review
 import ../saving
 import ../share
-import ../words
+import ../words { Ending, Report }
+
+live ending = if review.practice is not none {
+  Ending.practice
+} else if saving.game.is_over() {
+  Ending.game(saving.game.total())
+} else {
+  Ending.turn
+}
+
+live report = Report.of(play.turn, @ending)
 
 pub view TurnResult() {
   <div class="result">
-    if review.practice is not none {
-      <PracticeResult/>
-    } else if saving.game.is_over() {
-      <GameResult/>
+    if @report.final_score is some(final_score) {
+      <p class="detail">{@report.about_turn()}</p>
+      <h2>{final_score}</h2>
     } else {
-      <h2 class.tripped={play.turn.stage is :tripped(_)}>{words.turn_headline(play.turn)}</h2>
-      <p class="detail">{words.turn_detail(play.turn)}</p>
-      <div class="buttons">
-        <button class="chunky gold" autofocus on.click={play.next_turn()}>"Next turn"</button>
-        <LookBackButton/>
-      </div>
+      <h2 class.tripped={play.turn.stage is :tripped(_)}>{@report.headline}</h2>
+      <p class="detail">{@report.detail}</p>
+    }
+    match @ending {
+      :turn => <AfterTurn/>
+      :practice => <AfterPractice/>
+      :game(total) => <AfterGame total={total}/>
     }
   </div>
 }
@@ -36,34 +46,25 @@ pub view Announcement() {
   }
 
   <p class="sr-only" role="status">
-    if @saw_it_played and play.turn.is_over() { {ending()} }
+    if @saw_it_played and play.turn.is_over() { {@report.spoken()} }
   </p>
 }
 
-fn ending() -> Text {
-  detail = words.turn_detail(play.turn)
-  if review.practice is not none { return "{words.practice_headline(play.turn)} {detail}" }
-  said = "{words.turn_headline(play.turn)} {detail}"
-  if saving.game.is_over() { "{said} {words.final_score(saving.game.total())}" } else { said }
+view AfterTurn() {
+  <div class="buttons">
+    <button class="chunky gold" autofocus on.click={play.next_turn()}>"Next turn"</button>
+    <LookBackButton/>
+  </div>
 }
 
-view PracticeResult() {
-  <h2 class.tripped={play.turn.stage is :tripped(_)}>{words.practice_headline(play.turn)}</h2>
-  <p class="detail">{words.turn_detail(play.turn)}</p>
+view AfterPractice() {
   <button class="chunky gold" autofocus on.click={review.try_again()}>"Try again"</button>
 }
 
-view GameResult() {
-  live total = saving.game.total()
-  live about_best = if saving.saved.origin == :picked {
-    "A game picked by number doesn't count toward your best."
-  } else {
-    words.against_best(@total, saving.progress.best)
-  }
+view AfterGame(total: Int) {
+  live about_best = words.against_best(total, saving.progress.best, saving.saved.origin)
 
-  <p class="detail">"{words.turn_headline(play.turn)} {words.turn_detail(play.turn)}"</p>
-  <h2>{words.final_score(@total)}</h2>
-  <p class="rank">"{words.rank(@total)} {@about_best}"</p>
+  <p class="rank">"{words.rank(total)} {@about_best}"</p>
   <div class="buttons">
     if saving.mode == :daily {
       <button class="chunky gold" autofocus on.click={free_play.resume_or_deal()}>
