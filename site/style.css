@@ -1,4 +1,5 @@
 @import "stet/look";
+@import "./sideways.css";
 
 @palette { color: #2f6fd0; gray: warm }
 
@@ -80,6 +81,7 @@ dialog h2 { color: var(--ink); font-size: 1.4rem; outline: none; }
   color: #c5c8d8;
 }
 
+/* The page goes to one column. scorecard.css, top_bar.css and sideways.css change at this width too. */
 @media (width < 62rem) {
   main { grid-template: "scores" "yard" "rhyme" / minmax(0, 1fr); gap: 0.5rem; }
 }
@@ -88,39 +90,11 @@ dialog h2 { color: var(--ink); font-size: 1.4rem; outline: none; }
   .page { padding-inline: 0.5rem; }
 }
 
-/* Larger text leaves a phone under 20rem wide. The views have their own rules for that too. */
+/* Larger text leaves a phone under 20rem wide. Every query for 20rem is part of this layout. */
 @media (width < 20rem) {
   dialog { max-width: none; padding: 0.6rem; }
   .chunky { max-width: 100%; white-space: normal; }
   #notices > p { flex-wrap: wrap; row-gap: 0; }
-}
-
-/* A phone held sideways has the cards on the right, and the rest beside them. */
-@media (orientation: landscape) and (width < 62rem) and (height < 30rem) {
-  .page { padding-inline: 0.5rem; }
-  main { grid-template: "scores ground" auto "scene ground" auto "rhyme ground" 1fr / minmax(0, 1fr) clamp(22rem, 58%, 28rem); }
-  .yard { display: contents; }
-
-  .ground {
-    grid-area: ground;
-    position: sticky;
-    top: 0.5rem;
-    align-self: start;
-    container-type: inline-size;
-    grid-template-rows: auto 1fr;
-    gap: 0.25rem;
-    min-height: calc(100dvh - 3rem);
-    padding: 0.4rem 0.5rem 0.6rem;
-    border-radius: 16px;
-    background: var(--tarmac);
-    box-shadow: var(--lift);
-  }
-
-  /* These leave room for a practice's bar. */
-  .page:has(.practice-bar) .scene { max-height: calc(100dvh - 11.25rem); }
-  .page:has(.practice-bar) .sheet { margin-bottom: 3.5rem; }
-
-  .chunky { min-height: 2.25rem; padding-block: 0.2rem; }
 }
 
 @media (prefers-reduced-motion: reduce) {

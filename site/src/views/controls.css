@@ -35,10 +35,3 @@
   .label { gap: 0.15rem; }
   .ropes { white-space: nowrap; }
 }
-
-@media (orientation: landscape) and (width < 62rem) and (height < 30rem) {
-  .controls { grid-template-rows: 1fr auto auto auto; gap: 0.45rem; }
-  .advice { min-height: 0; font-size: clamp(0.78rem, 3.7dvh, 0.95rem); line-height: 1.2; }
-  .hand { --unit: clamp(2.5rem, 50dvh - 7.5rem, 16.5cqw); padding-top: 0.5rem; }
-  .give { gap: 0; padding-block: 0.2rem; font-size: 0.88rem; line-height: 1.15; }
-}

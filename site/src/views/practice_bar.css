@@ -21,20 +21,3 @@ p { margin: 0; font-size: min(1rem, 4vw + var(--larger)); }
 @media (width < 20rem) {
   .practice-bar { flex-wrap: wrap; justify-content: center; padding-inline: 0.4rem; text-align: center; }
 }
-
-/* A phone held sideways has no height to spare above the cards, so this goes under the picture. */
-@media (orientation: landscape) and (width < 62rem) and (height < 30rem) {
-  .practice-bar {
-    position: fixed;
-    inset: auto auto 0 0.5rem;
-    flex-wrap: wrap;
-    justify-content: space-around;
-    width: calc(100% - 1.5rem - clamp(22rem, 58% - 0.58rem, 28rem));
-    margin: 0;
-    padding: 0.2rem 0.2rem 0.4rem;
-    border-bottom: 0;
-    border-radius: 16px 16px 0 0;
-  }
-
-  p { font-size: 0.8rem; }
-}

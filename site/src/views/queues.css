@@ -108,11 +108,3 @@
   .count b { display: inline; }
   .outlook { min-height: 0; }
 }
-
-@media (orientation: landscape) and (width < 62rem) and (height < 30rem) {
-  .queues { --unit: 10.6cqw; }
-  .counter { width: 28cqw; }
-  .count b { display: inline; font-size: 1.3rem; }
-  .pips { margin-block: 2px; }
-  .outlook { padding-inline: 0.4rem; }
-}

@@ -33,9 +33,3 @@ li { display: grid; gap: 0.3rem; margin: 0; }
 @keyframes pulse {
   to { opacity: 0.5; }
 }
-
-@media (orientation: landscape) and (width < 62rem) and (height < 30rem) {
-  .sheet { padding: 0.75rem; border-radius: 16px; }
-  h2 { font-size: 1.2rem; }
-  .words { font-size: 0.95rem; }
-}

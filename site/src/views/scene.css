@@ -45,7 +45,3 @@
 .chant text { fill: var(--ink); font: italic 700 22px var(--font-rhyme); }
 
 @keyframes call { from { opacity: 0; translate: 0 12px; } }
-
-@media (orientation: landscape) and (width < 62rem) and (height < 30rem) {
-  .scene { grid-area: scene; overflow: hidden; border-radius: 16px; box-shadow: var(--lift); }
-}

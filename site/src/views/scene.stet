@@ -13,8 +13,15 @@ import ./confetti { Confetti }
 const ground = 305
 const hands_y = ground - hand_height
 
-// How far each side of the picture is from its middle. It's narrow on a phone, held either way.
-live is_phone = viewport.width < 680 or (viewport.width < 992 and viewport.height < 480)
+const usual_rem = 16
+
+// These are the sizes in the query of site/sideways.css, as they are when the text isn't enlarged.
+live is_sideways = viewport.width < 62 * usual_rem and viewport.height < 30 * usual_rem
+
+// The width for an upright phone is the picture's own, and no style sheet has it.
+live is_phone = viewport.width < 680 or @is_sideways
+
+// How far each side of the picture is from its middle.
 live half_width = if @is_phone { 290 } else { 450 }
 live turner_x = @half_width - 62
 

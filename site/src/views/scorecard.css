@@ -41,6 +41,6 @@ button :global(svg) { width: 1em; height: 1em; }
   b { font-size: 1.15rem; line-height: 1.1; }
 }
 
-@media (width < 20rem), (orientation: landscape) and (width < 40rem) and (height < 30rem) {
+@media (width < 20rem) {
   button :global(svg) { display: none; }
 }

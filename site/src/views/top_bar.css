@@ -34,13 +34,10 @@ h1 img { width: 1.6em; height: 1.6em; }
   .deals { flex: 1 1 100%; flex-wrap: wrap; justify-content: space-around; }
 }
 
-@media (orientation: landscape) and (width < 62rem) and (height < 30rem) {
-  .top { flex-wrap: nowrap; gap: 0.5rem; height: 2.6rem; padding: 0; }
-  h1 { margin-right: 0; font-size: clamp(0.75rem, 2.2vw, 1.1rem); }
-  .modes { flex-wrap: nowrap; order: 0; gap: 0.25rem; width: auto; }
-}
-
-/* Free play's two buttons have to share the one row with all the rest. */
+/*
+  Under 52rem, free play's two buttons are a squeeze wherever the bar is one row. That's from 46rem,
+  where it stops wrapping, and on a sideways phone, whose height here has to match sideways.css.
+*/
 @media (46rem <= width < 52rem), (orientation: landscape) and (width < 52rem) and (height < 30rem) {
   .modes :global(button) { font-size: clamp(0.75rem, 2.1vw, 0.9rem); }
   .modes :global([role="tab"]) { padding-inline: 1.4vw; }
