@@ -66,6 +66,7 @@ data Beat { number: Int }
 Beat is fields.Fields
 
 view Beats(rows: List<Row>) {
+  // look_back.css finds a column by its label.
   live columns = [
     data_table.column("beat", "Beat", has_data: false),
     data_table.column("dot", "Dot", has_data: false),
